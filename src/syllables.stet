@@ -1,0 +1,74 @@
+// Splits text into syllables and the gaps between them.
+//
+// A syllable is a run of letters with their marks, or a run of digits, so "2muỗng" has two. A gap
+// is whatever lies between, and may be empty. A text is a gap, and then any number of syllables
+// that each have a gap after them.
+import unicode
+
+type Kind = letter | digit | mark | other
+
+// A syllable and the gap that follows it.
+pub data Piece { syllable: Str, gap: Str }
+
+pub type Pieces { pub readonly first_gap: Str, rest: Str }
+
+pub fn split(text: Str) -> Pieces {
+  end = gap_end(text, 0)
+  Pieces { first_gap: text[..end], rest: text[end..] }
+}
+
+pub Pieces is Iterator {
+  fn next(edit self) -> Piece? {
+    text = @rest
+    if text.is_empty() { return none }
+    middle = syllable_end(text)
+    end = gap_end(text, middle)
+    @rest = text[end..]
+    Piece { syllable: text[..middle], gap: text[middle..end] }
+  }
+}
+
+// Whether c is a visible mark that's written as a character of its own, after its letter.
+pub fn is_mark(c: Char) -> Bool { kind_of(c) is :mark }
+
+fn syllable_end(text: Str) -> Size {
+  if kind_at(text, 0).0 is :digit { return run_end(text, 0, kind => kind is :digit) }
+  run_end(text, 0, kind => kind is :letter | :mark)
+}
+
+fn gap_end(text: Str, start: Size) -> Size { run_end(text, start, kind => kind is :other | :mark) }
+
+inline fn run_end(text: Str, start: Size, belongs: fn(Kind) -> Bool) -> Size {
+  var at = start
+  while at < text.size {
+    (kind, size) = kind_at(text, at)
+    if not belongs(kind) { break }
+    at += size
+  }
+
+  at
+}
+
+// Returns the kind of the character that starts at this offset, and its size in bytes.
+inline fn kind_at(text: Str, at: Size) -> (Kind, Size) {
+  byte = text.bytes[at]
+  if byte.is_letter() { return (:letter, 1) }
+  if byte < 0x80 {
+    return (if byte.is_digit() { :digit } else { :other }, 1)
+  }
+
+  (c, size) = text.bytes.decode_char(at) else panic("the offset is at the start of a character")
+  (kind_of(c), size)
+}
+
+fn kind_of(c: Char) -> Kind {
+  match unicode.category(c) {
+    :uppercase_letter | :lowercase_letter | :titlecase_letter | :modifier_letter | :other_letter =>
+      :letter
+    :decimal_number | :letter_number | :other_number => :digit
+    // Unicode counts some invisible characters as marks, such as the one that colors an emoji.
+    :nonspacing_mark | :spacing_mark | :enclosing_mark if not unicode.is_default_ignorable(c) =>
+      :mark
+    else => :other
+  }
+}
