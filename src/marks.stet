@@ -1,0 +1,112 @@
+// Takes a syllable apart into its bare letters and its marks, and decides whether a syllable that
+// was typed in a search finds one that's written in a recipe.
+import unicode
+import ./syllables
+
+// The five tones: huyền, sắc, ngã, hỏi and nặng.
+fn is_tone(sign: Char) -> Bool {
+  sign is '\u{300}' | '\u{301}' | '\u{303}' | '\u{309}' | '\u{323}'
+}
+
+// Unicode doesn't take đ apart, so this stands for its bar.
+const bar: Char = '\u{335}'
+
+// `letter` is the position of the letter that has the mark. `cluster` is that of the first vowel in
+// the same run of vowels, or for a consonant its own position.
+pub data Mark { sign: Char, letter: Int, cluster: Int }
+
+// `bare` is in lower case.
+pub data Syllable { bare: Text, marks: List<Mark> }
+
+pub fn read(syllable: Str) -> Syllable {
+  var bare = "", marks = List<Mark>(), letter = -1, cluster = -1, was_vowel = false
+  for c in unicode.nfd(syllable).chars {
+    if syllables.is_mark(c) {
+      marks.push(Mark { sign: c, letter, cluster })
+      continue
+    }
+
+    lower = unicode.fold_char(c)
+    is_vowel = lower is 'a' | 'e' | 'i' | 'o' | 'u' | 'y'
+    letter += 1
+    if not (is_vowel and was_vowel) { cluster = letter }
+    was_vowel = is_vowel
+
+    // The capital of the Icelandic ð looks just like Đ, and is often typed for it.
+    if lower is 'đ' | 'ð' {
+      bare.push('d')
+      marks.push(Mark { sign: bar, letter, cluster })
+    } else {
+      bare.push_char(lower)
+    }
+  }
+
+  Syllable { bare, marks }
+}
+
+// How the written text compares with what was typed.
+pub type Fit =
+  | same      // it has just the marks that were typed
+  | fuller    // it has those and more
+  | unmarked  // it has no marks where some were typed, so it may be another word
+
+// Returns none if the typed syllable doesn't find the written one.
+pub fn fit(typed: Syllable, written: Syllable) -> Fit? {
+  // Nothing is found under other letters.
+  claim if result is not none { typed.bare == written.bare }
+
+  // A typed mark is never matched to a different one. If its letter is written with a mark of the
+  // same sort, then that letter has the very mark that was typed.
+  claim if result is not none {
+    every mine in typed.marks {
+      if any theirs in written.marks { competes(mine, theirs) } {
+        any theirs in written.marks { theirs.letter == mine.letter and theirs.sign == mine.sign }
+      }
+    }
+  }
+
+  // In a sure match, each typed mark is on the same letter, or is a tone in the same run of vowels.
+  claim if result is some(:same | :fuller) {
+    every mine in typed.marks {
+      any theirs in written.marks { stands_for(theirs, mine) }
+    }
+  }
+
+  // The only other match is with a syllable that has no marks at all, and that's always found.
+  claim (result == :unmarked)
+    == (typed.bare == written.bare and written.marks.is_empty() and not typed.marks.is_empty())
+
+  // Leaving out some or all of a syllable's marks still gives a sure match.
+  claim if typed.bare == written.bare and typed.marks.all(mine => written.marks.has(mine)) {
+    result is some(:same | :fuller)
+  }
+
+  // Where no marks were typed, it's fuller exactly if it has some.
+  claim if typed.bare == written.bare and typed.marks.is_empty() {
+    (result == :fuller) == not written.marks.is_empty()
+  }
+
+  if typed.bare != written.bare { return none }
+  if typed.marks.all(mark => written.carries(mark)) {
+    return if written.marks.all(mark => typed.carries(mark)) { :same } else { :fuller }
+  }
+
+  if written.marks.is_empty() { :unmarked } else { none }
+}
+
+// A tone belongs to its whole run of vowels, since "hòa" and "hoà" are both in use.
+fn Syllable.carries(self, mark: Mark) -> Bool {
+  if @marks.any(own => own.sign == mark.sign and own.letter == mark.letter) { return true }
+  is_tone(mark.sign)
+    and @marks.any(own => own.sign == mark.sign and own.cluster == mark.cluster)
+    and not @marks.any(own => is_tone(own.sign) and own.letter == mark.letter)
+}
+
+// Two tones on one letter compete, and so do two other marks, such as those of â and ă.
+spec fn competes(a: Mark, b: Mark) -> Bool {
+  a.letter == b.letter and is_tone(a.sign) == is_tone(b.sign)
+}
+
+spec fn stands_for(a: Mark, b: Mark) -> Bool {
+  a.sign == b.sign and (a.letter == b.letter or (is_tone(a.sign) and a.cluster == b.cluster))
+}

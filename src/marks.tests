@@ -1,0 +1,65 @@
+import unicode
+
+fn compare(typed: Str, written: Str) -> Fit? { fit(read(typed), read(written)) }
+
+test compare {
+  "pho", "pho"               => :same
+  "pho", "PHỞ"               => :fuller
+  "phơ", "phở"               => :fuller
+  "phỏ", "phở"               => :fuller
+  "phở", "Phở"               => :same
+  "phở", "pho"               => :unmarked
+  "phở", "phố"               => none
+  "phở", "phơ"               => none
+  "phở", "bở"                => none
+  "bò", "bô"                 => none
+  "đầu", "dầu"               => none
+  "dầu", "đầu"               => :fuller
+  "đường", "Ðường"           => :same
+  "hoà", "hòa"               => :same
+  "hoá", "hòa"               => none
+  "thủy", "thuỷ"             => :same
+  "thuơ", "thưo"             => none
+  "phởbo", "phơbỏ"           => none
+  "aó", "áò"                 => none
+  "pho\u{309}\u{31b}", "phở" => :same
+  "creme", "crème"           => :fuller
+  "ü", "ư"                   => none
+  "500", "500"               => :same
+}
+
+// A row for each vowel, and a column for each tone.
+const vowels = [
+  "aàáãảạ", "ăằắẵẳặ", "âầấẫẩậ", "eèéẽẻẹ", "êềếễểệ", "iìíĩỉị", "oòóõỏọ", "ôồốỗổộ", "ơờớỡởợ",
+  "uùúũủụ", "ưừứữửự", "yỳýỹỷỵ",
+]
+
+// The row of each vowel's bare letter.
+const bare_rows = [0, 0, 0, 3, 3, 5, 6, 6, 6, 9, 9, 11]
+
+// This works from the alphabet's chart, and knows nothing of how Unicode takes a letter apart.
+fn charted_fit(row: Int, tone: Int, written_row: Int, written_tone: Int) -> Fit? {
+  bare_row = bare_rows[row]
+  if bare_row != bare_rows[written_row] { return none }
+  if row == written_row and tone == written_tone { return :same }
+  if (row == bare_row or row == written_row) and (tone == 0 or tone == written_tone) {
+    return :fuller
+  }
+
+  if written_row == bare_row and written_tone == 0 { :unmarked } else { none }
+}
+
+test "every Vietnamese vowel against every other, in each case and each Unicode form" {
+  for row, typed_row in vowels {
+    for tone, typed in typed_row.char_list() {
+      for written_row, letters in vowels {
+        for written_tone, written in letters.char_list() {
+          expected = charted_fit(row, tone, written_row, written_tone)
+          expect compare("t{typed}n", "t{written}n") == expected
+          expect compare("t{typed}n", unicode.upper("t{written}n")) == expected
+          expect compare(unicode.nfd("T{typed}n"), "t{written}n") == expected
+        }
+      }
+    }
+  }
+}
