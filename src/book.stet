@@ -8,6 +8,7 @@
 //
 // A spelling is kept just as it was written, so "Phở", "phở" and a "phở" whose marks are separate
 // characters are three spellings of "pho". Reading back therefore needs none of Unicode's rules.
+import bytes { Bytes }
 import parallel
 import cursor/bits
 import ./dense
@@ -17,6 +18,8 @@ import ./huffman { Code }
 pub data Book { forms: List<Form>, gaps: List<Text>, gap_code: Code, recipes: Map<Text, Streams> }
 pub data Form { bare: Text, spellings: List<Text>, code: Code }
 pub data Streams { bare: List<u8>, accents: List<u8>, gaps: List<u8> }
+
+pub Book is Bytes { is_saved = true }
 
 // The text of each recipe, by its name.
 pub type Texts = Map<Text, Text>
