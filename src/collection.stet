@@ -1,4 +1,4 @@
-// The rules for naming and adding recipes.
+// The rules for naming, adding and removing recipes.
 import printf
 import unicode
 import ./book { Texts }
@@ -29,6 +29,18 @@ pub fn add(edit texts: Texts, name: Str, text: Str, replaces: Bool) {
 
   if not replaces and texts.get(name) is some(kept) and kept != text { fail NameTaken { name } }
   texts[name] = text
+}
+
+// Returns false if there's no such recipe.
+pub fn remove(edit texts: Texts, name: Str) -> Bool {
+  claim result == (old texts).has(name) and not texts.has(name)
+  claim every other: Text {
+    if other != name { texts.get(other) == (old texts).get(other) }
+  }
+
+  had = texts.has(name)
+  texts.retain((other, _) => other != name)
+  had
 }
 
 test file_stem {

@@ -6,6 +6,9 @@ import ./book { Book, Texts }
 import ./book_file
 import ./collection
 
+// No file is written, moved or removed except by a change to the book.
+claim never uses files except [files.read, change_book]
+
 // Keeps Vietnamese recipes, and finds phrases in them with or without their accents.
 data Options {
   book: cli.File?,  // where the recipes are kept (default: recipes.book)
@@ -16,6 +19,7 @@ type Command =
   | add(files: Files, Add)  // add recipes, each named after its file
   | list                    // list the recipes' names
   | show(name: Text)        // print a recipe exactly as it was written
+  | remove(name: Text)      // remove a recipe for good
 
 type Files = List<cli.FileOrDash> where it.size > 0
 
@@ -54,6 +58,7 @@ fn run(path: Path, command: Command) {
     :add(files, options) => add(path, files, options)
     :list => for name in load(path).recipes.keys().sorted() { Console.print(name) }
     :show(name) => show(load(path), name)
+    :remove(name) => remove(path, name)
   }
 }
 
@@ -107,6 +112,15 @@ fn show(book: Book, given: Str) {
   streams = book.recipes.get(name) else fail no_such_recipe(given)
   text = book.unpack(streams).text()
   io.with_stdout(print => print(text))
+}
+
+fn remove(path: Path, given: Str) {
+  name = collection.name_from(given) else fail no_such_recipe(given)
+  change_book(path, (edit texts) => {
+    if not collection.remove(edit texts, name) { fail no_such_recipe(given) }
+  })
+
+  Console.print("removed {name}")
 }
 
 fn no_such_recipe(name: Str) -> Refused { Refused { message: "there's no recipe named {name}" } }

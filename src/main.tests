@@ -50,6 +50,18 @@ test "a recipe is only written over on request" with scenarios {
   })
 }
 
+test "removing a recipe leaves the others" with scenarios {
+  with_tool(() => {
+    expect run_command("add message.txt").exit_code == 0
+    expect run_command("remove pho") == refused("there's no recipe named pho")
+    expect run_command("remove phở") == CommandResult { stdout: "removed phở\n" }
+    expect run_command("list").stdout == "message\n"
+    expect run_command("show message").stdout == message
+    expect run_command("remove message").exit_code == 0
+    expect run_command("list") == CommandResult {}
+  })
+}
+
 test "what can't be added is refused" with scenarios {
   with_tool(() => {
     expect run_command("add nothing") == refused("nothing: no such file or folder")
@@ -80,6 +92,7 @@ table Concurrent | arguments: Str {
   add            | "add message.txt"
   replace        | "add message.txt --replace --name phở"
   show           | "show phở"
+  remove         | "remove phở"
 }
 
 const reads: List<Text> = ["list", "show phở", "show message"]
@@ -93,4 +106,11 @@ test "two commands at once act as if one ran after the other" (
 
 test "whatever fails during an add, the book is the old one or the new one" with scenarios {
   with_tool(() => check_all_or_nothing("add message.txt", reads: reads))
+}
+
+test "whatever fails during a removal, the book is the old one or the new one" with scenarios {
+  with_tool(() => {
+    expect run_command("add message.txt").exit_code == 0
+    check_all_or_nothing("remove phở", reads: reads)
+  })
 }
