@@ -1,0 +1,89 @@
+// Finds a typed phrase in one recipe. The bare forms are looked for in the compressed bytes, and
+// the accents are only unpacked for a recipe that has them.
+import ./book { Book, Recipe, Streams }
+import ./dense
+import ./marks { Fit, Syllable }
+import ./syllables
+
+pub table BadPhrase | message: Str {
+  empty             | "the phrase has no letters or digits to look for"
+  stray_mark        | "the phrase has a mark that isn't on a letter"
+}
+
+pub type Typed = List<Syllable> where it.size > 0
+
+// Punctuation is ignored. A mark with no letter can't be, since it would then match any other.
+pub fn parse(phrase: Str) -> Typed {
+  pieces = syllables.split(phrase)
+  refuse_marks(pieces.first_gap)
+  var typed = List<Syllable>()
+  for piece in pieces {
+    refuse_marks(piece.gap)
+    typed.push(marks.read(piece.syllable))
+  }
+
+  if typed.is_empty() { fail BadPhrase.empty }
+  typed
+}
+
+fn refuse_marks(gap: Str) {
+  for c in gap.chars {
+    if syllables.is_mark(c) { fail BadPhrase.stray_mark }
+  }
+}
+
+// A phrase in the terms of one book.
+pub type Phrase {
+  pattern: List<u8>,        // its bare forms, as a recipe's stream would have them
+  fits: List<List<Fit?>>,   // for each syllable, how it fits each spelling of its form
+  line_breaks: List<Size>,  // how many each of the book's gaps has
+}
+
+// Returns none if the book doesn't have one of the bare forms.
+pub fn Phrase.in_book(typed: Typed, book: Book) -> Phrase? {
+  var pattern = List<u8>(), fits = List<List<Fit?>>()
+  for syllable in typed {
+    number = try book.forms.find_where(form => form.bare == syllable.bare)
+    dense.put(edit pattern, u32(number))
+    fits.push(book.forms[number].spellings.map(written => marks.fit(syllable, marks.read(written))))
+  }
+
+  Phrase { pattern, fits, line_breaks: book.gaps.map(gap => gap.count("\n")) }
+}
+
+// The syllables `start..end` of a recipe, which begin on `line`, counting from 1.
+pub data Match { start: Size, end: Size, line: Int, fit: Fit }
+
+pub fn Phrase.each_match(self, book: Book, streams: Streams, visit: fn(Recipe, Match)) {
+  starts = dense.find_all(streams.bare, @pattern)
+  if starts.is_empty() { return }
+
+  recipe = book.unpack(streams)
+  var line = 1, gaps_counted = 0
+  for start in starts {
+    fit = @fit_at(recipe, start) else continue
+    for gap in recipe.gaps[gaps_counted..start + 1] { line += @line_breaks[gap] }
+    gaps_counted = start + 1
+    visit(recipe, Match { start, end: start + @fits.size, line, fit })
+  }
+}
+
+// The bare forms at `start` have to be the phrase's.
+fn Phrase.fit_at(self, recipe: Recipe, start: Size) -> Fit? {
+  var whole = Fit.same
+  for i, fits in @fits {
+    // A phrase may wrap onto the next line, but not run on into the next paragraph.
+    if i > 0 and @line_breaks[recipe.gaps[start + i]] > 1 { return none }
+    whole = combine(whole, try fits[recipe.spellings[start + i]])
+  }
+
+  whole
+}
+
+// One doubtful syllable makes the whole phrase doubtful.
+table combine(a: Fit, b: Fit) -> Fit {
+  :unmarked | _         => :unmarked
+  _         | :unmarked => :unmarked
+  :same     | :same     => :same
+  _         | _         => :fuller
+}

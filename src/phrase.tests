@@ -1,0 +1,75 @@
+import ./packing
+
+fn matches(phrase: Str, text: Str) -> List<Match> {
+  book = packing.pack(Map.of_pairs([("a", "{text}")]))
+  prepared = Phrase.in_book(parse(phrase), book) else return []
+  var found = List<Match>()
+  prepared.each_match(book, book.recipes["a"], (_, each_one) => found.push(each_one))
+  found
+}
+
+test "a phrase is found with any of its marks, and never under others" {
+  text = "Phở bò\npho bo\nphố bò, phở bơ"
+  expect matches("pho bo", text).map(m => m.fit) == [:fuller, :same, :fuller, :fuller]
+  expect matches("phơ bo", text).map(m => m.start) == [0, 2, 6]
+  expect matches("phở bò", text) == [
+    Match { start: 0, end: 2, line: 1, fit: :same },
+    Match { start: 2, end: 4, line: 2, fit: :unmarked },
+  ]
+  expect matches("bún", text).is_empty() and matches("ph", text).is_empty()
+}
+
+test "a phrase that can't be looked for is refused" {
+  expect parse(" … ") fails :empty
+  expect parse(each("\u{301}pho", "pho \u{301}", "2\u{301}")) fails :stray_mark
+}
+
+// The model knows a syllable only by these columns. `marks` is in the Telex way of typing them.
+table Word       | text: Str          | bare: Str | marks: Str {
+  bo             | "bo"               | "bo"      | ""
+  beef           | "Bò"               | "bo"      | "f"
+  butter         | "bơ"               | "bo"      | "w"
+  shore          | "bờ"               | "bo"      | "wf"
+  shore_in_parts | "BO\u{31b}\u{300}" | "bo"      | "wf"
+  dau            | "dau"              | "dau"     | ""
+  oil            | "dầu"              | "dau"     | "af"
+  head           | "đầu"              | "dau"     | "daf"
+}
+
+table Gap   | text: Str | breaks: Int {
+  space     | " "       | 0
+  comma     | ", "      | 0
+  line      | "\r\n"    | 1
+  paragraph | "\n \n"   | 2
+}
+
+fn model_fit(typed: [Word], written: [(Gap, Word)]) -> Fit? {
+  var lacks_marks = false, adds_marks = false
+  for i, mine in typed {
+    (gap, theirs) = written[i]
+    if mine.bare != theirs.bare or (i > 0 and gap.breaks > 1) { return none }
+    if not mine.marks.bytes.all(mark => theirs.marks.bytes.has(mark)) {
+      if theirs.marks != "" { return none }
+      lacks_marks = true
+    }
+
+    if theirs.marks.size > mine.marks.size { adds_marks = true }
+  }
+
+  if lacks_marks { :unmarked } else if adds_marks { :fuller } else { :same }
+}
+
+test "the matches are those of a plain model" (written: List<(Gap, Word)>, words: [Word; 3]) {
+  text = written.map(((gap, word)) => "{gap.text}{word.text}").join("")
+  for size in 1..=3 {
+    typed = words[..size]
+    var expected = List<Match>()
+    for start in 0..written.size - size + 1 {
+      fit = model_fit(typed, written[start..]) else continue
+      line = 1 + written[..start + 1].sum(((gap, _)) => gap.breaks)
+      expected.push(Match { start, end: start + size, line, fit })
+    }
+
+    expect matches(typed.map(word => word.text).join(" "), text) == expected
+  }
+}
