@@ -5,6 +5,9 @@ import system
 import ./book { Book, Texts }
 import ./book_file
 import ./collection
+import ./phrase
+import ./report
+import ./search
 
 // No file is written, moved or removed except by a change to the book.
 claim never uses files except [files.read, change_book]
@@ -16,29 +19,40 @@ data Options {
 }
 
 type Command =
-  | add(files: Files, Add)  // add recipes, each named after its file
-  | list                    // list the recipes' names
-  | show(name: Text)        // print a recipe exactly as it was written
-  | remove(name: Text)      // remove a recipe for good
+  | add(files: Files, Add)    // add recipes, each named after its file
+  | find(words: Words, Find)  // find a phrase, typed with any of its marks
+  | list                      // list the recipes' names
+  | show(name: Text)          // print a recipe exactly as it was written
+  | remove(name: Text)        // remove a recipe for good
 
 type Files = List<cli.FileOrDash> where it.size > 0
+type Words = List<Text> where it.size > 0
 
 data Add {
   name: Text?,    // use this name instead, as you must for standard input (-)
   replace: Bool,  // write over a recipe that has the same name
 }
 
+data Find {
+  limit: Size?,  // show at most N passages of each sort
+}
+
 Options is cli.Cli { book as "-b --book FILE", command as "COMMAND" }
 Add is cli.Cli { name as "--name NAME" }
+Find is cli.Cli { limit as "-n --limit N" }
 
 // The command can't be done, for a reason that's worded for the user.
 data Refused { message: Text }
+
+data NothingFound {}
 
 fn main() -> u8 {
   options = cli.read<Options>("recipes") catch e { return cli.report(e) }
   path: Path = if options.book is some(file) { file.path() } else { "recipes.book" }
   run(path, options.command) catch e {
     message: Text = match e {
+      NothingFound(_) => return io.report(1, "recipes: no recipe has that phrase")
+      phrase.BadPhrase(problem) => problem.message
       Refused(refused) => refused.message
       io.Error(error) => error.unquoted()
       book_file.NotABook(_) => "{path.display()} isn't a recipe book"
@@ -56,6 +70,7 @@ fn main() -> u8 {
 fn run(path: Path, command: Command) {
   match command {
     :add(files, options) => add(path, files, options)
+    :find(words, options) => find(load(path), words, options)
     :list => for name in load(path).recipes.keys().sorted() { Console.print(name) }
     :show(name) => show(load(path), name)
     :remove(name) => remove(path, name)
@@ -105,6 +120,12 @@ fn name_for(file: cli.FileOrDash, options: Add) -> Text {
 
   collection.name_from(options.name else collection.file_stem(file.text()))
     else fail Refused { message: "{file.text()} needs a --name that's one line of visible text" }
+}
+
+fn find(book: Book, words: Words, options: Find) {
+  found = search.find(book, phrase.parse(words.join(" ")), options.limit else system.no_limit)
+  if found.sure.total == 0 and found.unmarked.total == 0 { fail NothingFound {} }
+  io.with_stdout(print => print(report.findings(found)))
 }
 
 fn show(book: Book, given: Str) {

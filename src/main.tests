@@ -36,6 +36,29 @@ test "any text reads back from standard input" (text: Text) with scenarios {
   })
 }
 
+test "a marked phrase finds the careful recipe first, and then the message" with scenarios {
+  with_tool(() => {
+    expect run_command("add message.txt").exit_code == 0
+    expect run_command("find nước mắm").stdout == """
+      1 passage found:
+        phở:3: Nêm [nước mắm], rồi thái thịt bò.
+
+      1 passage without your marks, so perhaps other words:
+        message:1: con nho mua [nuoc mam] va thit bo nhe
+
+      """
+    expect run_command("find 'thịt bò' -n 0").stdout.count("(1 not shown)") == 2
+  })
+}
+
+test "a search that finds nothing, or can't be made, says so" with scenarios {
+  with_tool(() => {
+    expect run_command(each("find phố", "find bún", "find bo pho"))
+      == CommandResult { exit_code: 1, stderr: "recipes: no recipe has that phrase\n" }
+    expect run_command("find ...") == refused("the phrase has no letters or digits to look for")
+  })
+}
+
 test "a recipe is only written over on request" with scenarios {
   with_tool(() => {
     write_file("phở.md", "Phở gà")
@@ -82,7 +105,7 @@ test "a missing, wrong or damaged book is reported and left alone" with scenario
     var damaged = read_file_bytes("recipes.book") else panic("the book was saved")
     damaged[damaged.size / 2] ^= 1
     write_file("recipes.book", damaged)
-    expect run_command(each("list", "show phở", "add message.txt"))
+    expect run_command(each("list", "show phở", "find pho", "add message.txt"))
       == refused("recipes.book is damaged, and has been left as it is")
     expect read_file_bytes("recipes.book") == damaged
   })

@@ -1,0 +1,24 @@
+// Words the results for the terminal.
+import ./search { Findings, Passages, Place }
+
+pub fn findings(found: Findings) -> Text {
+  var text = ""
+  add_passages(edit text, found.sure, "found")
+  add_passages(edit text, found.unmarked, "without your marks, so perhaps other words")
+  text
+}
+
+fn add_passages(edit text: Text, passages: Passages, sort: Str) {
+  if passages.total == 0 { return }
+  add_heading(edit text, "{passages.total.with_noun("passage", "passages")} {sort}")
+  for passage in passages.shown { text.add("  {cite(passage.place)}: {passage.excerpt}\n") }
+  hidden = passages.total - passages.shown.size
+  if hidden > 0 { text.add("  ({hidden} not shown)\n") }
+}
+
+fn add_heading(edit text: Text, heading: Str) {
+  if not text.is_empty() { text.push('\n') }
+  text.add("{heading}:\n")
+}
+
+fn cite(place: Place) -> Text { "{place.recipe}:{place.line}" }

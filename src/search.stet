@@ -1,0 +1,54 @@
+// Searches a whole book, with its recipes shared among the cores.
+import parallel
+import ./book { Book, Recipe }
+import ./excerpt
+import ./phrase { Match, Phrase, Typed }
+
+// The recipes are split into this many runs, whose findings are joined in order.
+const parts = 16
+
+pub data Place { recipe: Text, line: Int }
+pub data Passage { place: Place, excerpt: Text }
+
+// `shown` has the first few of the `total` that were found.
+pub data Passages { shown: List<Passage> = [], total: Int = 0 }
+
+pub data Findings {
+  sure: Passages = Passages {},      // these have every mark that was typed
+  unmarked: Passages = Passages {},  // these have a bare syllable where a marked one was typed
+}
+
+// Goes through the recipes in order of name, and shows at most `limit` passages of each sort.
+pub fn find(book: Book, typed: Typed, limit: Size) -> Findings {
+  prepared = Phrase.in_book(typed, book) else return Findings {}
+  names = book.recipes.keys().sorted()
+  parallel.fold(
+    names.size,
+    parts,
+    Findings {},
+    (edit findings, i) => prepared.each_match(book, book.recipes[names[i]], (recipe, found) => {
+      findings.note(names[i], recipe, found, limit)
+    }),
+    (edit findings, take later) => findings.join(later, limit),
+  )
+}
+
+fn Findings.note(edit self, name: Str, recipe: Recipe, found: Match, limit: Size) {
+  edit passages = if found.fit is :unmarked { @unmarked } else { @sure }
+  passages.total += 1
+  if passages.shown.size < limit {
+    place = Place { recipe: name, line: found.line }
+    passages.shown.push(Passage { place, excerpt: excerpt.around(recipe, found) })
+  }
+}
+
+fn Findings.join(edit self, take later: Findings, limit: Size) {
+  @sure.join(take later.sure, limit)
+  @unmarked.join(take later.unmarked, limit)
+}
+
+fn Passages.join(edit self, take later: Passages, limit: Size) {
+  @total += later.total
+  @shown.append(take later.shown)
+  @shown.truncate(limit)
+}

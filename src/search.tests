@@ -1,0 +1,29 @@
+import ./packing
+
+fn excerpts(typed: Str, text: Str) -> List<Text> {
+  book = packing.pack(Map.of_pairs([("a", "{text}")]))
+  find(book, phrase.parse(typed), 100).sure.shown.map(passage => copy passage.excerpt)
+}
+
+test "an excerpt is the match's own line, tidied and safe to print" {
+  expect excerpts("muoi", "Cần:\r\n - 2\tthìa  muối (hạt).\r\nHết") == ["- 2 thìa [muối] (hạt)."]
+  expect excerpts("muoi", "\u{feff}# Muối!") == ["# [Muối]!"]
+  expect excerpts("nuoc mam", "a\nnêm nước\nmắm vào\nb") == ["nêm [nước mắm] vào"]
+  expect excerpts("muoi", "muối \u{1b}[2J") == ["[muối] \u{fffd}[2J"]
+}
+
+test "a long line is cut down to the match's surroundings" {
+  expect excerpts("x", "(1 2 3 4 5 6 7 8 x 1 2 3 4 5 6 7 8)")
+    == ["(1 2 3 4 5 6 7 8 [x] 1 2 3 4 5 6 7 8)"]
+  expect excerpts("x", "0 1 2 3 4 5 6 7 8 x 1 2 3 4 5 6 7 8 9")
+    == ["… 1 2 3 4 5 6 7 8 [x] 1 2 3 4 5 6 7 8 …"]
+}
+
+test "with more recipes than parts, all are counted and the first by name are shown" {
+  book = packing.pack(Map.of_pairs(List.filled_by(50, n => ("{(49 - n).zero_pad(2)}", "cá\nca"))))
+  limit = each(0, 1, 7, 50, 99)
+  found = find(book, phrase.parse("cá"), limit)
+  expect found.sure.total == 50 and found.unmarked.total == 50
+  expect found.unmarked.shown.map(passage => copy passage.place)
+    == List.filled_by(min(limit, 50), n => Place { recipe: n.zero_pad(2), line: 2 })
+}
