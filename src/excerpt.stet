@@ -40,4 +40,6 @@ fn closing(recipe: Recipe, end: Int) -> Str {
   if next_line is none and end < recipe.size() { " …" } else { rest_of_line }
 }
 
-fn on_one_line(text: Str) -> Text { printf.replace_control_chars(unicode.words(text).join(" ")) }
+pub fn on_one_line(text: Str) -> Text {
+  printf.replace_control_chars(unicode.words(text).join(" "))
+}

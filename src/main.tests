@@ -51,6 +51,63 @@ test "a marked phrase finds the careful recipe first, and then the message" with
   })
 }
 
+test "an unmarked phrase is shown with its accented spellings" with scenarios {
+  with_tool(() => {
+    write_file("bánh.txt", "Bơ\n")
+    expect run_command("add message.txt bánh.txt").exit_code == 0
+    expect run_command("find bo").stdout == """
+      4 passages found:
+        bánh:1: [Bơ]
+        message:1: con nho mua nuoc mam va thit [bo] nhe
+        phở:1: Phở [bò]
+        phở:3: Nêm nước mắm, rồi thái thịt [bò].
+
+      Spellings with more marks:
+        2  bò  see phở:1
+        1  bơ  see bánh:1
+
+      """
+  })
+}
+
+table Word      | text: Str   | lower: Str {
+  bo            | "bo"        | "bo"
+  beef          | "bò"        | "bò"
+  beef_in_parts | "BO\u{300}" | "bò"
+  butter        | "Bơ"        | "bơ"
+}
+
+// Each line of these recipes is two words, and a paragraph of its own.
+test "the suggestions are those of a plain count" (recipes: [List<(Word, Word)>; 3])
+    with scenarios {
+  var expected = Map<Text, (Int, Text)>()
+  for name, lines in recipes {
+    for i, (first, second) in lines {
+      spelling = "{first.lower} {second.lower}"
+      if spelling != "bo bo" {
+        expected.get_or_insert(spelling, (0, "{name}:{2 * i + 1}")).0 += 1
+      }
+    }
+  }
+
+  rows = expected.into_list()
+    .sorted_by(row => -row.1.0)
+    .map(((spelling, (count, place))) => "{count}  {spelling}  see {place}")
+  scenarios.run(main, autostart: false, () => {
+    for name, lines in recipes {
+      write_file(
+        "{name}",
+        lines.map(((first, second)) => "{first.text} {second.text}\n\n").join(""),
+      )
+    }
+
+    expect run_command("add 2 0 1").exit_code == 0
+    printed = run_command("find bo bo").stdout
+    table_text = printed.cut_text("Spellings with more marks:\n").1 else ""
+    expect table_text.lines().map(line => "{line.trim()}") == rows
+  })
+}
+
 test "a search that finds nothing, or can't be made, says so" with scenarios {
   with_tool(() => {
     expect run_command(each("find phố", "find bún", "find bo pho"))

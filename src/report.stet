@@ -1,10 +1,13 @@
 // Words the results for the terminal.
+import unicode
 import ./search { Findings, Passages, Place }
+import ./suggestions { Suggestion }
 
 pub fn findings(found: Findings) -> Text {
   var text = ""
   add_passages(edit text, found.sure, "found")
   add_passages(edit text, found.unmarked, "without your marks, so perhaps other words")
+  add_suggestions(edit text, found.spellings.ranked())
   text
 }
 
@@ -14,6 +17,18 @@ fn add_passages(edit text: Text, passages: Passages, sort: Str) {
   for passage in passages.shown { text.add("  {cite(passage.place)}: {passage.excerpt}\n") }
   hidden = passages.total - passages.shown.size
   if hidden > 0 { text.add("  ({hidden} not shown)\n") }
+}
+
+fn add_suggestions(edit text: Text, ranked: [Suggestion]) {
+  if ranked.is_empty() { return }
+  add_heading(edit text, "Spellings with more marks")
+  rows = ranked.map(suggestion => {
+    first = Place { recipe: suggestion.recipe, line: suggestion.line }
+    row: List<Text> = ["  {suggestion.count}", suggestion.spelling, "see {cite(first)}"]
+    row
+  })
+
+  text.add(unicode.format_table(rows, [:right, :left, :left]))
 }
 
 fn add_heading(edit text: Text, heading: Str) {

@@ -3,6 +3,7 @@ import parallel
 import ./book { Book, Recipe }
 import ./excerpt
 import ./phrase { Match, Phrase, Typed }
+import ./suggestions { Tally }
 
 // The recipes are split into this many runs, whose findings are joined in order.
 const parts = 16
@@ -16,6 +17,7 @@ pub data Passages { shown: List<Passage> = [], total: Int = 0 }
 pub data Findings {
   sure: Passages = Passages {},      // these have every mark that was typed
   unmarked: Passages = Passages {},  // these have a bare syllable where a marked one was typed
+  spellings: Tally = Tally.new(),    // those of the sure passages that add a mark
 }
 
 // Goes through the recipes in order of name, and shows at most `limit` passages of each sort.
@@ -34,6 +36,7 @@ pub fn find(book: Book, typed: Typed, limit: Size) -> Findings {
 }
 
 fn Findings.note(edit self, name: Str, recipe: Recipe, found: Match, limit: Size) {
+  if found.fit is :fuller { @spellings.note(name, recipe, found) }
   edit passages = if found.fit is :unmarked { @unmarked } else { @sure }
   passages.total += 1
   if passages.shown.size < limit {
@@ -43,6 +46,7 @@ fn Findings.note(edit self, name: Str, recipe: Recipe, found: Match, limit: Size
 }
 
 fn Findings.join(edit self, take later: Findings, limit: Size) {
+  @spellings.join(later.spellings)
   @sure.join(take later.sure, limit)
   @unmarked.join(take later.unmarked, limit)
 }

@@ -27,3 +27,25 @@ test "with more recipes than parts, all are counted and the first by name are sh
   expect found.unmarked.shown.map(passage => copy passage.place)
     == List.filled_by(min(limit, 50), n => Place { recipe: n.zero_pad(2), line: 2 })
 }
+
+fn suggested(typed: Str, texts: [Str]) -> List<Text> {
+  book = packing.pack(Map.of_pairs(List.filled_by(texts.size, n => ("{n}", "{texts[n]}"))))
+  find(book, phrase.parse(typed), 0).spellings
+    .ranked()
+    .map(seen => "{seen.count} {seen.spelling} {seen.recipe}:{seen.line}")
+}
+
+test "spellings are counted whatever their capitals, spacing and Unicode form" {
+  texts = ["ca kho, cá khô", "\nCÁ KHO\n\nca\u{301}  kho", "cá\nkho. Cà, khô"]
+  expect suggested("ca kho", texts) == ["3 cá kho 1:2", "1 cá khô 0:1", "1 cà, khô 2:2"]
+}
+
+test "a suggestion keeps every mark that was typed, and adds one" {
+  texts = ["cá kho; cá khô; cà khô; ca khô"]
+  expect suggested("cá kho", texts) == ["1 cá khô 0:1"]
+  expect suggested("cá khô", texts).is_empty()
+}
+
+test "syllables that were never seen together aren't suggested" {
+  expect suggested("ca kho", ["cá rô, tôm khô, ca kho", "cá", "khô", "cá\n\nkhô"]).is_empty()
+}

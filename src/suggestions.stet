@@ -1,0 +1,54 @@
+// Counts the accented spellings that a phrase was found with. A spelling is only ever cut out of a
+// passage, and never put together from syllables that were seen apart.
+import unicode
+import ./book { Recipe }
+import ./excerpt
+import ./phrase { Match }
+
+pub data Suggestion { spelling: Text, count: Int, recipe: Text, line: Int }
+
+// How often some text was seen, and where that first was.
+data Sightings { count: Int, recipe: Text, line: Int }
+
+// Texts are counted just as they're written, so that each is tidied only once, at the end.
+pub type Tally { seen: Map<Text, Sightings> = Map() }
+
+pub fn Tally.new() -> Tally { Tally {} }
+
+pub fn Tally.note(edit self, name: Str, recipe: Recipe, found: Match) {
+  var written = "{recipe.syllable(found.start)}"
+  for at in found.start + 1..found.end {
+    written.add(recipe.gap_before(at))
+    written.add(recipe.syllable(at))
+  }
+
+  @seen.get_or_insert_by(written, () => Sightings {
+    count: 0,
+    recipe: name,
+    line: found.line,
+  }).count += 1
+}
+
+pub fn Tally.join(edit self, later: Tally) {
+  for written, sightings in later.seen { @add(written, sightings) }
+}
+
+fn Tally.add(edit self, text: Str, sightings: Sightings) {
+  @seen.get_or_insert(text, Sightings { ..sightings, count: 0 }).count += sightings.count
+}
+
+// Returns the spellings from the commonest down, and in the order they were seen where they tie.
+// Those that differ only in capitals, spacing or Unicode form count as one.
+pub fn Tally.ranked(self) -> List<Suggestion> {
+  var tidied = Tally {}
+  for written, sightings in @seen {
+    tidied.add(unicode.nfc(unicode.lower(excerpt.on_one_line(written))), sightings)
+  }
+
+  var ranked = tidied.seen.map((spelling, seen) => {
+    Suggestion { spelling, count: seen.count, recipe: seen.recipe, line: seen.line }
+  })
+
+  ranked.sort_by_int(suggestion => -suggestion.count)
+  ranked
+}
