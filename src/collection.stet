@@ -1,7 +1,8 @@
-// The rules for naming, adding and removing recipes.
+// The rules for naming, opening, adding and removing recipes.
 import printf
 import unicode
 import ./book { Texts }
+import ./marks
 
 pub data NameTaken { name: Text }
 
@@ -17,6 +18,22 @@ pub fn file_stem(path: Str) -> Str {
   file_name = path.cut_last('/').1 else path
   (stem, extension) = file_name.cut_last('.')
   if extension is none or stem.is_empty() { file_name } else { stem }
+}
+
+// Returns the name that was typed if it's there, and otherwise each one that has its letters and
+// marks.
+pub fn names_meant(typed: Str, names: [Text]) -> List<Text> {
+  if names.has(typed) { return [typed] }
+  wanted = marks.read(typed)
+  names.filter(name => marks.fit(wanted, marks.read(name)) is some(:same | :fuller))
+}
+
+// Returns the text from the start of this line on, counting from 1, or none if there's no such
+// line.
+pub fn from_line(text: Str, line: Int) -> Str? {
+  var rest = text
+  for _ in 1..line { rest = try rest.cut('\n').1 }
+  if rest.is_empty() and line > 1 { none } else { rest }
 }
 
 pub fn add(edit texts: Texts, name: Str, text: Str, replaces: Bool) {
@@ -54,4 +71,12 @@ test name_from {
   "pho\u{31b}\u{309} bò" => "phở bò"
   " "                    => none
   "a\nb"                 => none
+}
+
+test from_line {
+  "", 1           => ""
+  "a\r\n\r\nb", 2 => "\r\nb"
+  "a\r\n\r\nb", 3 => "b"
+  "a\n", 2        => none
+  "a", 2          => none
 }

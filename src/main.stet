@@ -22,11 +22,12 @@ type Command =
   | add(files: Files, Add)    // add recipes, each named after its file
   | find(words: Words, Find)  // find a phrase, typed with any of its marks
   | list                      // list the recipes' names
-  | show(name: Text)          // print a recipe exactly as it was written
+  | show(name: Text, Show)    // print a recipe exactly as it was written
   | remove(name: Text)        // remove a recipe for good
 
 type Files = List<cli.FileOrDash> where it.size > 0
 type Words = List<Text> where it.size > 0
+type Line = Int where it >= 1
 
 data Add {
   name: Text?,    // use this name instead, as you must for standard input (-)
@@ -37,9 +38,14 @@ data Find {
   limit: Size?,  // show at most N passages of each sort
 }
 
+data Show {
+  line: Line = 1,  // start at this line, as find gives it
+}
+
 Options is cli.Cli { book as "-b --book FILE", command as "COMMAND" }
 Add is cli.Cli { name as "--name NAME" }
 Find is cli.Cli { limit as "-n --limit N" }
+Show is cli.Cli { line as "--line N" }
 
 // The command can't be done, for a reason that's worded for the user.
 data Refused { message: Text }
@@ -72,7 +78,7 @@ fn run(path: Path, command: Command) {
     :add(files, options) => add(path, files, options)
     :find(words, options) => find(load(path), words, options)
     :list => for name in load(path).recipes.keys().sorted() { Console.print(name) }
-    :show(name) => show(load(path), name)
+    :show(name, options) => show(load(path), name, options)
     :remove(name) => remove(path, name)
   }
 }
@@ -128,11 +134,18 @@ fn find(book: Book, words: Words, options: Find) {
   io.with_stdout(print => print(report.findings(found)))
 }
 
-fn show(book: Book, given: Str) {
-  name = collection.name_from(given) else fail no_such_recipe(given)
-  streams = book.recipes.get(name) else fail no_such_recipe(given)
-  text = book.unpack(streams).text()
-  io.with_stdout(print => print(text))
+fn show(book: Book, given: Str, options: Show) {
+  typed = collection.name_from(given) else fail no_such_recipe(given)
+  names = collection.names_meant(typed, book.recipes.keys())
+  name = names.first() else fail no_such_recipe(given)
+  if names.size > 1 {
+    fail Refused { message: "{given} could be {names.join(" or ")}" }
+  }
+
+  text = book.unpack(book.recipes[name]).text()
+  rest = collection.from_line(text, options.line)
+    else fail Refused { message: "{name} has no line {options.line}" }
+  io.with_stdout(print => print(rest))
 }
 
 fn remove(path: Path, given: Str) {

@@ -116,6 +116,19 @@ test "a search that finds nothing, or can't be made, says so" with scenarios {
   })
 }
 
+test "a passage is opened by its line, and a recipe by its name with fewer marks" with scenarios {
+  with_tool(() => {
+    expect run_command("show pho --line 3").stdout == "Nêm nước mắm, rồi thái thịt bò.\r\n"
+    expect run_command("show pho --line 4") == refused("phở has no line 4")
+    expect run_command("show pho --line 0").exit_code == 2
+    expect run_command("show phố") == refused("there's no recipe named phố")
+    expect run_command("add message.txt --name Phố").exit_code == 0
+    expect run_command("show pho") == refused("pho could be phở or Phố")
+    expect run_command("add - --name pho", input: "bare").exit_code == 0
+    expect run_command("show pho").stdout == "bare"
+  })
+}
+
 test "a recipe is only written over on request" with scenarios {
   with_tool(() => {
     write_file("phở.md", "Phở gà")
