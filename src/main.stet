@@ -8,6 +8,7 @@ import ./collection
 import ./phrase
 import ./report
 import ./search
+import ./stats
 
 // No file is written, moved or removed except by a change to the book.
 claim never uses files except [files.read, change_book]
@@ -24,6 +25,7 @@ type Command =
   | list                      // list the recipes' names
   | show(name: Text, Show)    // print a recipe exactly as it was written
   | remove(name: Text)        // remove a recipe for good
+  | stats                     // show how much room the syllables and their accents take
 
 type Files = List<cli.FileOrDash> where it.size > 0
 type Words = List<Text> where it.size > 0
@@ -80,15 +82,19 @@ fn run(path: Path, command: Command) {
     :list => for name in load(path).recipes.keys().sorted() { Console.print(name) }
     :show(name, options) => show(load(path), name, options)
     :remove(name) => remove(path, name)
+    :stats => {
+      file = read_book_file(path)
+      io.with_stdout(print => print(stats.describe(book_file.decode(file), file.size)))
+    }
   }
 }
 
-fn load(path: Path) -> Book {
-  file = io.read(path) catch io.Error { reason: :missing, .. } {
+fn load(path: Path) -> Book { book_file.decode(read_book_file(path)) }
+
+fn read_book_file(path: Path) -> List<u8> {
+  io.read(path) catch io.Error { reason: :missing, .. } {
     fail Refused { message: "there's no book at {path.display()}. Adding a recipe starts one" }
   }
-
-  book_file.decode(file)
 }
 
 // Every change goes through here. Runs take turns, and the file is replaced whole or not at all.

@@ -155,6 +155,28 @@ test "removing a recipe leaves the others" with scenarios {
   })
 }
 
+test "stats accounts for the book's bytes" with scenarios {
+  with_tool(() => {
+    expect read_file_bytes("recipes.book")?.size == 208
+
+    // Nine syllables take a byte each. Each has one spelling, so no accent bits are needed.
+    expect run_command("stats").stdout == """
+      1 recipe, 9 syllables, 8 bare forms, 8 spellings
+
+                                bytes  bits a syllable
+      as written                   58             51.6
+      as stored                   208            184.9
+        bare syllables              9              8.0
+        accents and capitals        0              0.0
+        spaces and punctuation      3              2.7
+        word lists and names      196            174.2
+
+      """
+    expect run_command("remove phở").exit_code == 0
+    expect run_command("stats").stdout.starts_with("0 recipes, 0 syllables")
+  })
+}
+
 test "what can't be added is refused" with scenarios {
   with_tool(() => {
     expect run_command("add nothing") == refused("nothing: no such file or folder")
