@@ -63,8 +63,8 @@ test "an unmarked phrase is shown with its accented spellings" with scenarios {
         phở:3: Nêm nước mắm, rồi thái thịt [bò].
 
       Spellings with more marks:
-        2  bò  see phở:1
-        1  bơ  see bánh:1
+        2  bò  (see phở:1)
+        1  bơ  (see bánh:1)
 
       """
   })
@@ -92,7 +92,7 @@ test "the suggestions are those of a plain count" (recipes: [List<(Word, Word)>;
 
   rows = expected.into_list()
     .sorted_by(row => -row.1.0)
-    .map(((spelling, (count, place))) => "{count}  {spelling}  see {place}")
+    .map(((spelling, (count, place))) => "{count}  {spelling}  (see {place})")
   scenarios.run(main, autostart: false, () => {
     for name, lines in recipes {
       write_file(

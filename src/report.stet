@@ -1,5 +1,4 @@
 // Words the results for the terminal.
-import unicode
 import ./search { Findings, Passages, Place }
 import ./suggestions { Suggestion }
 
@@ -16,19 +15,19 @@ fn add_passages(edit text: Text, passages: Passages, sort: Str) {
   add_heading(edit text, "{passages.total.with_noun("passage", "passages")} {sort}")
   for passage in passages.shown { text.add("  {cite(passage.place)}: {passage.excerpt}\n") }
   hidden = passages.total - passages.shown.size
-  if hidden > 0 { text.add("  ({hidden} not shown)\n") }
+  if hidden > 0 { text.add("  ({hidden.with_commas()} not shown)\n") }
 }
 
+// Only the counts are lined up, since one spelling may be far longer than the rest.
 fn add_suggestions(edit text: Text, ranked: [Suggestion]) {
-  if ranked.is_empty() { return }
+  commonest = ranked.first() else return
+  width = commonest.count.with_commas().size
   add_heading(edit text, "Spellings with more marks")
-  rows = ranked.map(suggestion => {
+  for suggestion in ranked {
+    count = suggestion.count.with_commas().pad_start(width)
     first = Place { recipe: suggestion.recipe, line: suggestion.line }
-    row: List<Text> = ["  {suggestion.count}", suggestion.spelling, "see {cite(first)}"]
-    row
-  })
-
-  text.add(unicode.format_table(rows, [:right, :left, :left]))
+    text.add("  {count}  {suggestion.spelling}  (see {cite(first)})\n")
+  }
 }
 
 fn add_heading(edit text: Text, heading: Str) {

@@ -1,0 +1,141 @@
+#!/usr/bin/env python3
+"""Runs the built program on a large made-up collection, and on texts of awkward shapes.
+
+The searches are checked against a plain scan that uses Python's own Unicode tables. An argument
+gives the number of recipes, for timing a larger collection by hand.
+"""
+import collections
+import itertools
+import os
+import random
+import re
+import subprocess
+import sys
+import time
+import unicodedata
+
+TONES = "\u0300\u0301\u0303\u0309\u0323"
+rng = random.Random(1)
+
+
+def run(*arguments, code=0):
+    start = time.monotonic()
+    done = subprocess.run([os.environ["PROGRAM"], *arguments], capture_output=True)
+    print(f"{time.monotonic() - start:6.3f} s  {' '.join(arguments)[:60]}")
+    assert done.returncode == code, (done.returncode, done.stderr)
+    return done.stdout.decode()
+
+
+def save(name, text):
+    with open(name, "wb") as file:
+        file.write(text.encode())
+
+
+def nfc(text):
+    return unicodedata.normalize("NFC", text)
+
+
+def take_apart(word):
+    """Returns the bare letters, and the set of marks. A tone has no position."""
+    bare, marks = "", set()
+    for c in unicodedata.normalize("NFD", word.lower()).replace("đ", "d\u0335"):
+        if unicodedata.combining(c):
+            marks.add((c, None if c in TONES else len(bare)))
+        else:
+            bare += c
+    return bare, marks
+
+
+def make_recipes(count):
+    onsets = ["", *"b c ch d đ g h kh l m n ng nh ph r s t th tr v x".split()]
+    codas = ["", *"c ch i m n ng nh o p t u".split()]
+    parts = itertools.product(onsets, "aăâeêioôơuư", ["", *TONES], codas)
+    words = rng.sample(sorted({nfc("".join(each)) for each in parts}), 6000)
+    weights = list(itertools.accumulate(1 / (rank + 3) for rank in range(len(words))))
+    unmarked = {word: take_apart(word)[0] for word in words}
+    recipes = {}
+    for number in range(count):
+        lines = []
+        for _ in range(40):
+            line = rng.choices(words, cum_weights=weights, k=rng.randint(3, 20))
+            if number % 4 == 0:
+                line = [unmarked[word] for word in line]
+            lines.append(" ".join(line).capitalize() + rng.choice([".\n", "\r\n", ".\n\n", ", "]))
+        text = "".join(lines)
+        recipes[f"r{number:05}"] = unicodedata.normalize("NFD", text) if number % 7 == 0 else text
+    return words, recipes
+
+
+def plain_search(phrase, recipes, apart):
+    """Returns the places of the sure and the unmarked passages, and the count of each spelling."""
+    typed = [take_apart(word) for word in phrase.split()]
+    words = ["|".join(word for word in apart if apart[word][0] == bare) for bare, _ in typed]
+    pattern = re.compile(r"\b(?=(" + r"\W+".join(f"(?:{each})" for each in words) + r")\b)")
+    sure, unmarked, spellings = [], [], collections.Counter()
+    for name, text in recipes.items():
+        for found in pattern.finditer(text):
+            if "\n\n" in found[1]:
+                continue
+            pairs = [(t[1], apart[w][1]) for t, w in zip(typed, re.findall(r"\w+", found[1]))]
+            place = (name, str(1 + text.count("\n", 0, found.start())))
+            if all(mine <= theirs for mine, theirs in pairs):
+                sure.append(place)
+                if any(mine < theirs for mine, theirs in pairs):
+                    spellings[" ".join(found[1].split())] += 1
+            elif all(mine <= theirs or not theirs for mine, theirs in pairs):
+                unmarked.append(place)
+    return sure, unmarked, spellings
+
+
+def printed_search(phrase):
+    sure, unmarked, spellings = [], [], {}
+    for section in run("find", phrase).split("\n\n"):
+        heading, _, rows = section.partition("\n")
+        if heading.startswith("Spellings"):
+            for count, spelling in re.findall(r"^ +([\d,]+)  (.*)  \(see r\d+:\d+\)$", rows, re.M):
+                spellings[spelling] = int(count.replace(",", ""))
+        else:
+            places = re.findall(r"^  (r\d+):(\d+): ", rows, re.M)
+            (unmarked if "without" in heading else sure).extend(places)
+    return sure, unmarked, spellings
+
+
+def check_collection(count):
+    words, recipes = make_recipes(count)
+    for name, text in recipes.items():
+        save(name, text)
+    run("add", *list(recipes)[1:])
+    run("add", "r00000")
+    print(run("stats"))
+    assert os.path.getsize("recipes.book") < 0.35 * sum(map(os.path.getsize, recipes))
+    for name in rng.sample(list(recipes), 5):
+        assert run("show", name) == recipes[name]
+
+    tidied = {name: nfc(text).lower() for name, text in recipes.items()}
+    apart = {word: take_apart(word) for word in words + [take_apart(word)[0] for word in words]}
+    for phrase in [words[0], words[2000], f"{words[1]} {words[0]}"]:
+        toneless = nfc(re.sub(f"[{TONES}]", "", unicodedata.normalize("NFD", phrase)))
+        for typed in dict.fromkeys([phrase, toneless, take_apart(phrase)[0]]):
+            assert printed_search(typed) == plain_search(typed, tidied, apart), typed
+    run("find", "-n", "10", take_apart(words[0])[0])
+
+    run("remove", "r00001")
+    assert run("list").split() == [name for name in recipes if name != "r00001"]
+
+
+def check_shape(name, text, phrase, heading):
+    save(name, text)
+    book = ["--book", f"{name}.book"]
+    run(*book, "add", name)
+    assert run(*book, "show", name) == text
+    assert run(*book, "find", phrase).startswith(heading)
+
+
+check_collection(int(sys.argv[1]) if len(sys.argv) > 1 else 2000)
+check_shape("one-line", "phở bò " * 200_000, "bo pho", "199,999 passages found")
+check_shape("one-word", "ở" * 1_000_000 + " bò", "bo", "1 passage found")
+check_shape("one-gap", "bò" + "." * 3_000_000 + "bò", "bo bo", "1 passage found")
+check_shape("many-marks", "a" + "\u0301\u0323" * 100_000, "á", "1 passage found")
+check_shape("many-forms", " ".join(map(str, range(300_000))), "299998 299999", "1 passage found")
+spellings = map("".join, itertools.product("aàáãảạăâ", repeat=5))
+check_shape("many-spellings", " ".join(spellings), "aaaaa", "32,768 passages found")
