@@ -57,5 +57,11 @@ test "codewords of over 32 bits read back" {
 test "bits that run out or aren't a codeword are refused" {
   var empty = bits.reader([]), ones = bits.reader([0xff])
   expect Code.for_counts([1, 1]).read(edit empty) is none
-  expect Code { per_length: [0, 1] }.read(edit ones) is none
+  incomplete = try Code.of([0, 1])
+  expect incomplete.read(edit ones) is none
+}
+
+test "an impossible code is refused" {
+  expect Code.of([2]) is none and Code.of([0, 1, 3]) is none
+  expect Code.of(List.filled(max_length + 2, u32(0))) is none
 }

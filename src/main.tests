@@ -157,7 +157,7 @@ test "removing a recipe leaves the others" with scenarios {
 
 test "stats accounts for the book's bytes" with scenarios {
   with_tool(() => {
-    expect read_file_bytes("recipes.book")?.size == 208
+    expect read_file_bytes("recipes.book")?.size == 181
 
     // Nine syllables take a byte each. Each has one spelling, so no accent bits are needed.
     expect run_command("stats").stdout == """
@@ -165,11 +165,11 @@ test "stats accounts for the book's bytes" with scenarios {
 
                                 bytes  bits a syllable
       as written                   58             51.6
-      as stored                   208            184.9
+      as stored                   181            160.9
         bare syllables              9              8.0
         accents and capitals        0              0.0
         spaces and punctuation      3              2.7
-        word lists and names      196            174.2
+        word lists and names      169            150.2
 
       """
     expect run_command("remove phở").exit_code == 0
