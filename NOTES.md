@@ -1,7 +1,7 @@
 # Notes
 
 ## Open questions about the spec
-- **Should a marked search find a message that has no marks?** The spec only forbids matching a mark to a *different* mark, and the messages are part of the collection, so `phở` finds `pho`. But `mè` (sesame) then finds `me` (tamarind) too, so such passages are listed apart, after the sure ones, and never give a suggestion.
+- **Should a marked search find a message that has no marks?** The spec only forbids matching a mark to a *different* mark, and the messages are part of the collection, so `phở` finds `pho`. But `mè` (sesame) then finds `me` (tamarind) too, so such passages are listed apart, after the sure ones, and never give a suggestion. The whole phrase has to be bare: `cá khô` doesn't find `cá kho`, and so `nước mắm` doesn't find a half-marked `nuoc mắm` either, though `nuoc mam` does.
 - **Is `hoà` the same as `hòa`?** Both ways of placing the tone are in use, so each finds the other. As suggestions they're counted apart.
 
 ## What must always hold

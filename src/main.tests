@@ -43,7 +43,7 @@ test "a marked phrase finds the careful recipe first, and then the message" with
       1 passage found:
         phở:3: Nêm [nước mắm], rồi thái thịt bò.
 
-      1 passage without your marks, so perhaps other words:
+      1 passage written without marks, so perhaps other words:
         message:1: con nho mua [nuoc mam] va thit bo nhe
 
       """

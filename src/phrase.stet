@@ -36,6 +36,7 @@ fn refuse_marks(gap: Str) {
 pub type Phrase {
   pattern: List<u8>,        // its bare forms, as a recipe's stream would have them
   fits: List<List<Fit?>>,   // for each syllable, how it fits each spelling of its form
+  is_marked: List<Bool>,    // whether each syllable was typed with a mark
   line_breaks: List<Size>,  // how many each of the book's gaps has
 }
 
@@ -48,7 +49,8 @@ pub fn Phrase.in_book(typed: Typed, book: Book) -> Phrase? {
     fits.push(book.forms[number].spellings.map(written => marks.fit(syllable, marks.read(written))))
   }
 
-  Phrase { pattern, fits, line_breaks: book.gaps.map(gap => gap.count("\n")) }
+  is_marked = typed.map(syllable => not syllable.marks.is_empty())
+  Phrase { pattern, fits, is_marked, line_breaks: book.gaps.map(gap => gap.count("\n")) }
 }
 
 // The syllables `start..end` of a recipe, which begin on `line`, counting from 1.
@@ -70,20 +72,21 @@ pub fn Phrase.each_match(self, book: Book, streams: Streams, visit: fn(Recipe, M
 
 // The bare forms at `start` have to be the phrase's.
 fn Phrase.fit_at(self, recipe: Recipe, start: Size) -> Fit? {
-  var whole = Fit.same
+  var adds_marks = false, keeps_marks = false, lacks_marks = false
   for i, fits in @fits {
     // A phrase may wrap onto the next line, but not run on into the next paragraph.
     if i > 0 and @line_breaks[recipe.gaps[start + i]] > 1 { return none }
-    whole = combine(whole, try fits[recipe.spellings[start + i]])
+    match try fits[recipe.spellings[start + i]] {
+      :same => if @is_marked[i] { keeps_marks = true }
+      :fuller => adds_marks = true
+      :unmarked => lacks_marks = true
+    }
   }
 
-  whole
-}
+  if not lacks_marks {
+    return if adds_marks { :fuller } else { :same }
+  }
 
-// One doubtful syllable makes the whole phrase doubtful.
-table combine(a: Fit, b: Fit) -> Fit {
-  :unmarked | _         => :unmarked
-  _         | :unmarked => :unmarked
-  :same     | :same     => :same
-  _         | _         => :fuller
+  // Someone who marked part of the phrase meant the rest to be bare: "cá kho" isn't "cá khô".
+  if adds_marks or keeps_marks { none } else { :unmarked }
 }

@@ -19,6 +19,11 @@ test "a phrase is found with any of its marks, and never under others" {
   expect matches("bún", text).is_empty() and matches("ph", text).is_empty()
 }
 
+test "a missing mark is only excused where the whole phrase is bare" {
+  expect matches(each("cá khô", "ca khô"), "cá kho, cà kho, ca kho")
+    == [Match { start: 4, end: 6, line: 1, fit: :unmarked }]
+}
+
 test "a phrase that can't be looked for is refused" {
   expect parse(" … ") fails :empty
   expect parse(each("\u{301}pho", "pho \u{301}", "2\u{301}")) fails :stray_mark
@@ -49,7 +54,7 @@ fn model_fit(typed: [Word], written: [(Gap, Word)]) -> Fit? {
     (gap, theirs) = written[i]
     if mine.bare != theirs.bare or (i > 0 and gap.breaks > 1) { return none }
     if not mine.marks.bytes.all(mark => theirs.marks.bytes.has(mark)) {
-      if theirs.marks != "" { return none }
+      if written[..typed.size].any(((_, word)) => word.marks != "") { return none }
       lacks_marks = true
     }
 

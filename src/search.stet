@@ -16,7 +16,7 @@ pub data Passages { shown: List<Passage> = [], total: Int = 0 }
 
 pub data Findings {
   sure: Passages = Passages {},      // these have every mark that was typed
-  unmarked: Passages = Passages {},  // these have a bare syllable where a marked one was typed
+  unmarked: Passages = Passages {},  // these have no marks at all, though some were typed
   spellings: Tally = Tally.new(),    // those of the sure passages that add a mark
 }
 

@@ -82,7 +82,7 @@ def plain_search(phrase, recipes, apart):
                 sure.append(place)
                 if any(mine < theirs for mine, theirs in pairs):
                     spellings[" ".join(found[1].split())] += 1
-            elif all(mine <= theirs or not theirs for mine, theirs in pairs):
+            elif not any(theirs for _, theirs in pairs):
                 unmarked.append(place)
     return sure, unmarked, spellings
 
