@@ -135,7 +135,10 @@ fn name_for(file: cli.FileOrDash, options: Add) -> Text {
 }
 
 fn find(book: Book, words: Words, options: Find) {
-  found = search.find(book, phrase.parse(words.join(" ")), options.limit else system.no_limit)
+  // From a terminal with another encoding, a marked letter would otherwise pass for punctuation.
+  typed = system.raw_name_bytes(words.join(" ")).into_text()
+    else fail Refused { message: "the phrase isn't UTF-8. Check the terminal's encoding" }
+  found = search.find(book, phrase.parse(typed), options.limit else system.no_limit)
   if found.sure.total == 0 and found.unmarked.total == 0 { fail NothingFound {} }
   io.with_stdout(print => print(report.findings(found)))
 }

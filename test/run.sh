@@ -23,6 +23,14 @@ expect_exit 0 "$PROGRAM" add pho.txt
 expect_exit 0 "$PROGRAM" show pho
 cmp pho.txt out
 
+expect_exit 0 "$PROGRAM" find nuoc mam
+expect_text out '1  nước mắm  (see pho:3)'
+expect_exit 1 "$PROGRAM" find phố
+
+# This is "phởò" with its last letter in Windows-1258.
+expect_exit 2 "$PROGRAM" find "$(printf 'phở\362')"
+expect_text err "isn't UTF-8"
+
 mkdir elsewhere
 echo 'nho mua nuoc mam' | expect_exit 0 "$PROGRAM" --book elsewhere/book add - --name message
 expect_exit 0 "$PROGRAM" --book elsewhere/book list
