@@ -11,3 +11,15 @@
 4. A suggested spelling comes from a real passage that I can open, and its count is right.
 5. Adding or removing one recipe never loses or changes another, even after a crash or beside a second run.
 6. If the book is damaged I'm told so. It's never shown as if it were right, or written over.
+
+## Other rules
+- A search matches whole syllables, whatever their capitals or Unicode form. Digits are a syllable of their own, so `muong` finds `2muỗng`.
+- The bar of `đ` is a mark, so `dau` finds `đầu`, and `đầu` doesn't find `dầu`. The look-alike `Ð` counts as `Đ`. Other languages' marks, as in `crème`, work like Vietnamese ones.
+- Punctuation is ignored in a search. A phrase may wrap onto the next line, but not cross a line that has no syllables, or run into another recipe.
+- Matches may overlap, and each is a passage. It shows up to eight syllables on each side, from the same line.
+- Passages come in order of recipe name and then position. Only a line feed ends a line.
+- A suggestion has every mark that was typed and at least one more. It's the passage's own text with its punctuation, in lower case, and with a line break shown as a space. The commonest comes first, with its first passage.
+- A phrase is refused if it has no letters or digits, has a mark with no letter, or isn't UTF-8.
+- A recipe that isn't UTF-8 is refused, since it couldn't be searched. If one file of an `add` is refused, none is added.
+- Adding the same text under the same name again succeeds, and changes nothing.
+- A recipe's name is its file's without the extension, and has to be one line of visible text. `show` accepts a name with fewer marks or other capitals if only one recipe fits. `remove` needs the exact name.
