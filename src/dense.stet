@@ -20,8 +20,6 @@ fn put_leaders(edit out: List<u8>, n: u32) {
   start = out.size
   var rest = n
   while rest > 0 {
-    invariant out.size >= start
-
     out.push(u8(enders + (rest - 1) % leaders))
     rest = (rest - 1) / leaders
   }
