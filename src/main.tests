@@ -203,6 +203,48 @@ test "a missing, wrong or damaged book is reported and left alone" with scenario
   })
 }
 
+// The first build saved this book from these texts. Never save it again, since it stands for the
+// books that people already have. It has forms of two bytes, and codewords of over five bits.
+const old_book: [u8] = embed "../test/old_book/recipes.book"
+const old_texts = embed "../test/old_book/texts/"
+
+fn with_old_book(scene: fn()) {
+  scenarios.run(main, autostart: false, () => {
+    write_file("recipes.book", old_book)
+    scene()
+  })
+}
+
+test "a book from the first build reads back, before and after a change" with scenarios {
+  with_old_book(() => {
+    if each(false, true) {
+      expect run_command("add - --name new", input: pho).exit_code == 0
+    }
+
+    expect old_texts.size == 6
+    for (name, text) in old_texts { expect run_command("show {name}").stdout.bytes == text }
+  })
+}
+
+// This fails if a later build takes syllables apart in a way that the saved forms don't fit.
+test "a book from the first build has each of its lines found as a new book does" with scenarios {
+  with_old_book(() => {
+    for (name, text) in old_texts {
+      write_file(name, text)
+      expect run_command("-b new.book add {name}").exit_code == 0
+    }
+
+    for (name, text) in old_texts {
+      for i, line in text.utf8_lossy().lines() {
+        if line.is_empty() { continue }
+        found = run_command("find '{line}'")
+        expect found.stdout.contains("  {name}:{i + 1}: ")
+        expect found == run_command("-b new.book find '{line}'")
+      }
+    }
+  })
+}
+
 table Concurrent | arguments: Str {
   add            | "add message.txt"
   replace        | "add message.txt --replace --name phở"

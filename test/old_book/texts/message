@@ -1,0 +1,1 @@
+con oi ca kho thi cho it nuoc mam thoi

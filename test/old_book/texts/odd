@@ -1,0 +1,4 @@
+﻿Ðường PHỞ
+
+Hoà 2muỗng nước
+mắm	❤️ crème 𡨸
