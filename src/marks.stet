@@ -66,11 +66,7 @@ pub fn fit(typed: Syllable, written: Syllable) -> Fit? {
   }
 
   // In a sure match, each typed mark is on the same letter, or is a tone in the same run of vowels.
-  claim if result is some(:same | :fuller) {
-    every mine in typed.marks {
-      any theirs in written.marks { stands_for(theirs, mine) }
-    }
-  }
+  claim if result is some(:same | :fuller) { has_marks_of(written, typed) }
 
   // The only other match is with a syllable that has no marks at all, and that's always found.
   claim (result == :unmarked)
@@ -86,12 +82,44 @@ pub fn fit(typed: Syllable, written: Syllable) -> Fit? {
     (result == :fuller) == not written.marks.is_empty()
   }
 
+  // It has just those marks only if each of its own was typed. Otherwise it has one that wasn't:
+  // either no typed mark stands for it, or its letter was typed with another tone.
+  claim if result == :same { has_marks_of(typed, written) }
+  claim if result == :fuller {
+    any theirs in written.marks {
+      not typed.marks.any(mine => mine.letter == theirs.letter and mine.sign == theirs.sign)
+        and (not typed.marks.any(mine => stands_for(mine, theirs))
+          or typed.marks.any(mine => competes(mine, theirs)))
+    }
+  }
+
+  // A Vietnamese syllable has one tone at most, and then it doesn't matter which vowel has it.
+  claim if typed.bare == written.bare
+      and has_one_tone_at_most(typed)
+      and has_one_tone_at_most(written) {
+    (result == :same) == (has_marks_of(written, typed) and has_marks_of(typed, written))
+      and (result == :fuller) == (has_marks_of(written, typed) and not has_marks_of(typed, written))
+  }
+
   if typed.bare != written.bare { return none }
   if typed.marks.all(mark => written.carries(mark)) {
     return if written.marks.all(mark => typed.carries(mark)) { :same } else { :fuller }
   }
 
   if written.marks.is_empty() { :unmarked } else { none }
+}
+
+// Syllables that differ only in which vowel of a run has the tone, as "hoà" and "hòa" do, find each
+// other. Neither has more marks, so neither is suggested for the other.
+pub proof fn tone_may_move(a: Syllable, b: Syllable, tone: Mark, moved: Mark) {
+  require a.bare == b.bare
+  require is_tone(tone.sign) and moved.sign == tone.sign and moved.cluster == tone.cluster
+  require a.marks.filter(mark => is_tone(mark.sign)) == [tone]
+  require b.marks.filter(mark => is_tone(mark.sign)) == [moved]
+  require a.marks.filter(mark => not is_tone(mark.sign))
+    == b.marks.filter(mark => not is_tone(mark.sign))
+
+  claim fit(a, b) == :same and fit(b, a) == :same
 }
 
 // A tone belongs to its whole run of vowels, since "hòa" and "hoà" are both in use.
@@ -109,4 +137,18 @@ spec fn competes(a: Mark, b: Mark) -> Bool {
 
 spec fn stands_for(a: Mark, b: Mark) -> Bool {
   a.sign == b.sign and (a.letter == b.letter or (is_tone(a.sign) and a.cluster == b.cluster))
+}
+
+pub spec fn has_marks_of(syllable: Syllable, other: Syllable) -> Bool {
+  every mark in other.marks {
+    any own in syllable.marks { stands_for(own, mark) }
+  }
+}
+
+spec fn has_one_tone_at_most(syllable: Syllable) -> Bool {
+  every a in syllable.marks {
+    every b in syllable.marks {
+      if is_tone(a.sign) and is_tone(b.sign) { a == b }
+    }
+  }
 }

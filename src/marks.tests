@@ -63,3 +63,27 @@ test "every Vietnamese vowel against every other, in each case and each Unicode 
     }
   }
 }
+
+// The claims take `is_tone` and the runs of vowels on trust, so this tries each tone on each run.
+test "a tone moves within its run of vowels, and no other mark does" {
+  for run in ["oa", "oă", "oe", "uy", "ua", "ia", "ươ", "iê", "oai", "uyê", "ươu"] {
+    letters = run.char_list()
+    for tone in "\u{300}\u{301}\u{303}\u{309}\u{323}".chars {
+      placed = List.filled_by(letters.size, at => {
+        List
+          .filled_by(letters.size, i => if i == at { "{letters[i]}{tone}" } else { "{letters[i]}" })
+          .join("")
+      })
+
+      for typed in placed {
+        for written in placed {
+          expect compare("h{typed}n", unicode.nfc("h{written}n")) == :same
+          expect compare("d{typed}n", "đ{written}n") == :fuller
+          expect compare("{typed}n{run}", "{run}n{written}") is none
+        }
+      }
+    }
+  }
+
+  for shape in "\u{302}\u{306}\u{31b}".chars { expect compare("o{shape}a", "oa{shape}") is none }
+}
