@@ -39,6 +39,7 @@ pub type Phrase {
   is_marked: List<Bool>,    // whether each syllable was typed with a mark
   line_breaks: List<Size>,  // how many each of the book's gaps has
 }
+  claim dense.is_whole(@pattern)
 
 // Returns none if the book doesn't have one of the bare forms.
 pub fn Phrase.in_book(typed: Typed, book: Book) -> Phrase? {
