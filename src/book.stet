@@ -28,13 +28,23 @@ pub data Damaged {}
 
 // A recipe's streams as numbers, each of which is known to be in the book's lists.
 pub type Recipe {
-  book: read Book,
-  forms: List<u32>,
+  pub readonly book: read Book,
+  pub readonly forms: List<u32>,
   pub readonly spellings: List<u32>,
   pub readonly gaps: List<u32>,
 }
+  claim @spellings.size == @forms.size and @gaps.size == @forms.size + 1
+  claim every at, form in @forms {
+    form < @book.forms.size and @spellings[at] < @book.forms[form].spellings.size
+  }
+  claim every gap in @gaps { gap < @book.gaps.size }
 
 pub fn Book.unpack(self, streams: Streams) -> Recipe {
+  claim if succeeds {
+    identical(result.book, self)
+      and result.forms.map(form => Int(form)) == dense.numbers_in(streams.bare)
+  }
+
   forms = dense.decode(streams.bare, @forms.size) else fail Damaged {}
 
   var spellings = List.filled(forms.size, u32(0)), accent_bits = bits.reader(streams.accents)

@@ -44,6 +44,13 @@ pub fn read(syllable: Str) -> Syllable {
   Syllable { bare, marks }
 }
 
+// What `read` gives, for claims. They can't call it themselves, as it might run out of memory.
+pub spec fn parts_of(syllable: Str) -> Syllable {
+  read_if_it_returns(syllable) else Syllable { bare: "", marks: [] }
+}
+
+fn read_if_it_returns(syllable: Str) -> Syllable? { read(syllable) }
+
 // How the written text compares with what was typed.
 pub type Fit =
   | same      // it has just the marks that were typed

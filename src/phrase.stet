@@ -1,6 +1,6 @@
 // Finds a typed phrase in one recipe. The bare forms are looked for in the compressed bytes, and
 // the accents are only unpacked for a recipe that has them.
-import ./book { Book, Recipe, Streams }
+import ./book { Book, Form, Recipe, Streams }
 import ./dense
 import ./marks { Fit, Syllable }
 import ./syllables
@@ -34,34 +34,60 @@ fn refuse_marks(gap: Str) {
 
 // A phrase in the terms of one book.
 pub type Phrase {
+  pub readonly typed: read Typed,
+  pub readonly book: read Book,
   pattern: List<u8>,        // its bare forms, as a recipe's stream would have them
   fits: List<List<Fit?>>,   // for each syllable, how it fits each spelling of its form
-  is_marked: List<Bool>,    // whether each syllable was typed with a mark
   line_breaks: List<Size>,  // how many each of the book's gaps has
 }
   claim dense.is_whole(@pattern)
+  claim dense.numbers_in(@pattern).size == @typed.size and @fits.size == @typed.size
+  claim every i, number in dense.numbers_in(@pattern) {
+    number < @book.forms.size and is_table_for(@fits[i], @typed[i], @book.forms[number])
+  }
+  claim @line_breaks.size == @book.gaps.size
+  claim every i, gap in @book.gaps { @line_breaks[i] == gap.count("\n") }
+
+spec fn is_table_for(fits: [Fit?], typed: Syllable, form: Form) -> Bool {
+  form.bare == typed.bare
+    and fits.size == form.spellings.size
+    and every rank, spelling in form.spellings {
+      fits[rank] == marks.fit(typed, marks.parts_of(spelling))
+    }
+}
 
 // Returns none if the book doesn't have one of the bare forms.
 pub fn Phrase.in_book(typed: Typed, book: Book) -> Phrase? {
+  claim if result is some(phrase) { phrase.typed == typed and identical(phrase.book, book) }
+  claim (result is none) == any syllable in typed {
+    every form in book.forms { form.bare != syllable.bare }
+  }
+
   var pattern = List<u8>(), fits = List<List<Fit?>>()
-  for syllable in typed {
+  for done, syllable in typed {
+    invariant dense.is_whole(pattern)
+      and dense.numbers_in(pattern).size == done
+      and fits.size == done
+    invariant every i, number in dense.numbers_in(pattern) {
+      number < book.forms.size and is_table_for(fits[i], typed[i], book.forms[number])
+    }
+
     number = try book.forms.find_where(form => form.bare == syllable.bare)
     dense.put(edit pattern, u32(number))
     fits.push(book.forms[number].spellings.map(written => marks.fit(syllable, marks.read(written))))
   }
 
-  is_marked = typed.map(syllable => not syllable.marks.is_empty())
-  Phrase { pattern, fits, is_marked, line_breaks: book.gaps.map(gap => gap.count("\n")) }
+  Phrase { typed, book, pattern, fits, line_breaks: book.gaps.map(gap => gap.count("\n")) }
 }
 
 // The syllables `start..end` of a recipe, which begin on `line`, counting from 1.
 pub data Match { start: Size, end: Size, line: Int, fit: Fit }
 
-pub fn Phrase.each_match(self, book: Book, streams: Streams, visit: fn(Recipe, Match)) {
+pub fn Phrase.each_match(self, streams: Streams, visit: fn(Recipe, Match)) {
   starts = dense.find_all(streams.bare, @pattern)
   if starts.is_empty() { return }
 
-  recipe = book.unpack(streams)
+  recipe = @book.unpack(streams)
   var line = 1, gaps_counted = 0
   for start in starts {
     fit = @fit_at(recipe, start) else continue
@@ -71,14 +97,41 @@ pub fn Phrase.each_match(self, book: Book, streams: Streams, visit: fn(Recipe, M
   }
 }
 
-// The bare forms at `start` have to be the phrase's.
 fn Phrase.fit_at(self, recipe: Recipe, start: Size) -> Fit? {
+  proved require identical(recipe.book, @book)
+  proved require dense.occurs_at(
+    recipe.forms.map(form => Int(form)),
+    dense.numbers_in(@pattern),
+    start,
+  )
+  claim result == passage_fit(@typed, recipe, start)
+
+  prove every i in 0..@typed.size {
+    @fits[i][recipe.spellings[start + i]] == marks.fit(@typed[i], written_at(recipe, start + i))
+  }
+
   var adds_marks = false, keeps_marks = false, lacks_marks = false
   for i, fits in @fits {
+    invariant every j in 0..i {
+      marks.fit(@typed[j], written_at(recipe, start + j)) is not none
+    }
+
+    invariant every j in 1..i { breaks_before(recipe, start + j) <= 1 }
+    invariant adds_marks == any j in 0..i {
+      marks.fit(@typed[j], written_at(recipe, start + j)) == :fuller
+    }
+
+    invariant lacks_marks == any j in 0..i {
+      marks.fit(@typed[j], written_at(recipe, start + j)) == :unmarked
+    }
+
+    invariant (adds_marks or keeps_marks)
+      == any j in 0..i { not written_at(recipe, start + j).marks.is_empty() }
+
     // A phrase may wrap onto the next line, but not run on into the next paragraph.
     if i > 0 and @line_breaks[recipe.gaps[start + i]] > 1 { return none }
     match try fits[recipe.spellings[start + i]] {
-      :same => if @is_marked[i] { keeps_marks = true }
+      :same => if not @typed[i].marks.is_empty() { keeps_marks = true }
       :fuller => adds_marks = true
       :unmarked => lacks_marks = true
     }
@@ -90,4 +143,36 @@ fn Phrase.fit_at(self, recipe: Recipe, start: Size) -> Fit? {
 
   // Someone who marked part of the phrase meant the rest to be bare: "cá kho" isn't "cá khô".
   if adds_marks or keeps_marks { none } else { :unmarked }
+}
+
+// The rule for a whole phrase. It compares each typed syllable with the text that the recipe shows
+// in that place, and knows nothing of forms or codes.
+pub spec fn passage_fit(typed: [Syllable], recipe: Recipe, start: Int) -> Fit? {
+  if start < 0 or start + typed.size > recipe.size() { return none }
+  if any i in 1..typed.size { breaks_before(recipe, start + i) > 1 } { return none }
+  if every i, mine in typed { marks.fit(mine, written_at(recipe, start + i)) == :same } {
+    return :same
+  }
+
+  if every i, mine in typed {
+    marks.fit(mine, written_at(recipe, start + i)) is some(:same | :fuller)
+  } {
+    return :fuller
+  }
+
+  is_bare = every i, mine in typed {
+    written_at(recipe, start + i) == Syllable { bare: mine.bare, marks: [] }
+  }
+
+  if is_bare { :unmarked } else { none }
+}
+
+pub spec fn written_at(recipe: Recipe, at: Int) -> Syllable {
+  require 0 <= at < recipe.size()
+
+  marks.parts_of(recipe.syllable(at))
+}
+
+pub spec fn breaks_before(recipe: Recipe, at: Int) -> Int {
+  if 0 <= at <= recipe.size() { recipe.gap_before(at).count("\n") } else { 0 }
 }

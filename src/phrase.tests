@@ -4,7 +4,7 @@ fn matches(phrase: Str, text: Str) -> List<Match> {
   book = packing.pack(Map.of_pairs([("a", "{text}")]))
   prepared = Phrase.in_book(parse(phrase), book) else return []
   var found = List<Match>()
-  prepared.each_match(book, book.recipes["a"], (_, each_one) => found.push(each_one))
+  prepared.each_match(book.recipes["a"], (_, each_one) => found.push(each_one))
   found
 }
 

@@ -28,7 +28,7 @@ pub fn find(book: Book, typed: Typed, limit: Size) -> Findings {
     names.size,
     parts,
     Findings {},
-    (edit findings, i) => prepared.each_match(book, book.recipes[names[i]], (recipe, found) => {
+    (edit findings, i) => prepared.each_match(book.recipes[names[i]], (recipe, found) => {
       findings.note(names[i], recipe, found, limit)
     }),
     (edit findings, take later) => findings.join(later, limit),
