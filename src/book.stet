@@ -13,6 +13,7 @@ import parallel
 import cursor/bits
 import ./dense
 import ./huffman { Code }
+import ./marks
 
 // Forms, spellings and gaps are each listed from the commonest down.
 pub data Book { forms: List<Form>, gaps: List<Text>, gap_code: Code, recipes: Map<Text, Streams> }
@@ -25,6 +26,14 @@ pub Book is Bytes { is_saved = true }
 pub type Texts = Map<Text, Text>
 
 pub data Damaged {}
+
+// A search only looks under one form for each syllable, so it relies on this to miss nothing.
+pub spec fn Book.is_indexed(self) -> Bool {
+  every i, form in @forms {
+    form.spellings.all(spelling => marks.parts_of(spelling).bare == form.bare)
+      and every j in 0..i { @forms[j].bare != form.bare }
+  }
+}
 
 // A recipe's streams as numbers, each of which is known to be in the book's lists.
 pub type Recipe {

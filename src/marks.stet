@@ -64,13 +64,7 @@ pub fn fit(typed: Syllable, written: Syllable) -> Fit? {
 
   // A typed mark is never matched to a different one. If its letter is written with a mark of the
   // same sort, then that letter has the very mark that was typed.
-  claim if result is not none {
-    every mine in typed.marks {
-      if any theirs in written.marks { competes(mine, theirs) } {
-        any theirs in written.marks { theirs.letter == mine.letter and theirs.sign == mine.sign }
-      }
-    }
-  }
+  claim if result is not none { not clashes(typed, written) }
 
   // In a sure match, each typed mark is on the same letter, or is a tone in the same run of vowels.
   claim if result is some(:same | :fuller) { has_marks_of(written, typed) }
@@ -140,6 +134,14 @@ fn Syllable.carries(self, mark: Mark) -> Bool {
 // Two tones on one letter compete, and so do two other marks, such as those of â and ă.
 spec fn competes(a: Mark, b: Mark) -> Bool {
   a.letter == b.letter and is_tone(a.sign) == is_tone(b.sign)
+}
+
+// Some letter was typed with one mark, and is written with another of the same sort in its place.
+pub spec fn clashes(typed: Syllable, written: Syllable) -> Bool {
+  any mine in typed.marks {
+    written.marks.any(theirs => competes(mine, theirs))
+      and not written.marks.any(theirs => theirs.letter == mine.letter and theirs.sign == mine.sign)
+  }
 }
 
 spec fn stands_for(a: Mark, b: Mark) -> Bool {

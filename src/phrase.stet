@@ -83,18 +83,72 @@ pub fn Phrase.in_book(typed: Typed, book: Book) -> Phrase? {
 // The syllables `start..end` of a recipe, which begin on `line`, counting from 1.
 pub data Match { start: Size, end: Size, line: Int, fit: Fit }
 
-pub fn Phrase.each_match(self, streams: Streams, visit: fn(Recipe, Match)) {
+pub data Found { recipe: Recipe, matches: List<Match> }
+
+// Returns none, without unpacking the recipe, if it doesn't have the phrase's bare forms.
+pub fn Phrase.search(self, streams: Streams) -> Found? {
+  claim if succeeds and result is some(found) {
+    @book.unpack(streams) returns recipe and identical(found.recipe, recipe)
+  }
+
+  // Each match is a passage that fits, and is given once, in order, with its fit and its line.
+  claim if succeeds and result is some(found) {
+    every each in found.matches { is_right(each, @typed, found.recipe) }
+      and every j in 0..found.matches.size {
+        every i in 0..j { found.matches[i].start < found.matches[j].start }
+      }
+  }
+
+  // No passage that fits is missed.
+  claim if @book.is_indexed() and @book.unpack(streams) returns recipe {
+    succeeds and every start in 0..recipe.size() {
+      if passage_fit(@typed, recipe, start) is not none {
+        result is some(found) and found.matches.any(each => each.start == start)
+      }
+    }
+  }
+
+  proof if @book.unpack(streams) returns recipe {
+    prove every start in 0..recipe.size() {
+      if @book.is_indexed() and passage_fit(@typed, recipe, start) is not none {
+        dense.occurs_at(dense.numbers_in(streams.bare), dense.numbers_in(@pattern), start)
+      }
+    } by {
+      fitting_passage_has_forms(self, recipe, start)
+    }
+  }
+
   starts = dense.find_all(streams.bare, @pattern)
-  if starts.is_empty() { return }
+  if starts.is_empty() { return none }
 
   recipe = @book.unpack(streams)
-  var line = 1, gaps_counted = 0
-  for start in starts {
+  var matches = List<Match>(), line = 1, gaps_counted = 0
+  for done, start in starts {
+    invariant every later in done..starts.size { gaps_counted <= starts[later] }
+    invariant 0 <= gaps_counted <= recipe.size() and line == 1 + breaks_in(recipe, gaps_counted)
+    invariant every each in matches { is_right(each, @typed, recipe) and each.start < gaps_counted }
+    invariant every j in 0..matches.size {
+      every i in 0..j { matches[i].start < matches[j].start }
+    }
+
+    invariant every earlier in starts[..done] {
+      if passage_fit(@typed, recipe, earlier) is not none {
+        matches.any(each => each.start == earlier)
+      }
+    }
+
     fit = @fit_at(recipe, start) else continue
-    for gap in recipe.gaps[gaps_counted..start + 1] { line += @line_breaks[gap] }
+    for i, gap in recipe.gaps[gaps_counted..start + 1] {
+      invariant line == 1 + breaks_in(recipe, gaps_counted + i)
+
+      line += @line_breaks[gap]
+    }
+
     gaps_counted = start + 1
-    visit(recipe, Match { start, end: start + @fits.size, line, fit })
+    matches.push(Match { start, end: start + @fits.size, line, fit })
   }
+
+  Found { recipe, matches }
 }
 
 fn Phrase.fit_at(self, recipe: Recipe, start: Size) -> Fit? {
@@ -175,4 +229,38 @@ pub spec fn written_at(recipe: Recipe, at: Int) -> Syllable {
 
 pub spec fn breaks_before(recipe: Recipe, at: Int) -> Int {
   if 0 <= at <= recipe.size() { recipe.gap_before(at).count("\n") } else { 0 }
+}
+
+// The line feeds in the first so many gaps.
+spec fn breaks_in(recipe: Recipe, gaps: Int) -> Int {
+  if gaps <= 0 {
+    0
+  } else {
+    breaks_in(recipe, gaps - 1) + breaks_before(recipe, gaps - 1)
+  }
+}
+
+spec fn is_right(found: Match, typed: [Syllable], recipe: Recipe) -> Bool {
+  found.end == found.start + typed.size
+    and passage_fit(typed, recipe, found.start) == found.fit
+    and found.line == 1 + breaks_in(recipe, found.start + 1)
+}
+
+proof fn fitting_passage_has_forms(phrase: Phrase, recipe: Recipe, start: Int) {
+  require identical(recipe.book, phrase.book), phrase.book.is_indexed()
+  require passage_fit(phrase.typed, recipe, start) is not none
+
+  claim dense.occurs_at(
+    recipe.forms.map(form => Int(form)),
+    dense.numbers_in(phrase.pattern),
+    start,
+  )
+
+  prove every i in 0..phrase.typed.size {
+    written_at(recipe, start + i).bare == phrase.typed[i].bare
+  }
+
+  prove every i in 0..phrase.typed.size {
+    recipe.forms[start + i] == dense.numbers_in(phrase.pattern)[i]
+  }
 }

@@ -3,9 +3,8 @@ import ./packing
 fn matches(phrase: Str, text: Str) -> List<Match> {
   book = packing.pack(Map.of_pairs([("a", "{text}")]))
   prepared = Phrase.in_book(parse(phrase), book) else return []
-  var found = List<Match>()
-  prepared.each_match(book.recipes["a"], (_, each_one) => found.push(each_one))
-  found
+  found = prepared.search(book.recipes["a"]) else return []
+  found.matches
 }
 
 test "a phrase is found with any of its marks, and never under others" {

@@ -28,9 +28,9 @@ pub fn find(book: Book, typed: Typed, limit: Size) -> Findings {
     names.size,
     parts,
     Findings {},
-    (edit findings, i) => prepared.each_match(book.recipes[names[i]], (recipe, found) => {
-      findings.note(names[i], recipe, found, limit)
-    }),
+    (edit findings, i) => if prepared.search(book.recipes[names[i]]) is some(found) {
+      for each_match in found.matches { findings.note(names[i], found.recipe, each_match, limit) }
+    },
     (edit findings, take later) => findings.join(later, limit),
   )
 }
