@@ -27,12 +27,47 @@ pub type Texts = Map<Text, Text>
 
 pub data Damaged {}
 
-// A search only looks under one form for each syllable, so it relies on this to miss nothing.
+// Each spelling is listed under its own bare form, and no form is listed twice. A search only looks
+// under one form for each syllable, so it relies on this to miss nothing.
 pub spec fn Book.is_indexed(self) -> Bool {
   every i, form in @forms {
-    form.spellings.all(spelling => marks.parts_of(spelling).bare == form.bare)
-      and every j in 0..i { @forms[j].bare != form.bare }
+    form.owns_its_spellings() and every j in 0..i { @forms[j].bare != form.bare }
   }
+}
+
+spec fn Form.owns_its_spellings(self) -> Bool {
+  every spelling in @spellings { marks.parts_of(spelling).bare == @bare }
+}
+
+pub fn Book.check_index(self) -> Bool {
+  claim result == @is_indexed()
+
+  var seen = Set<Str>()
+  for done, form in @forms {
+    invariant every i in 0..done {
+      @forms[i].owns_its_spellings() and every j in 0..i { @forms[j].bare != @forms[i].bare }
+    }
+
+    invariant every i in 0..done { seen.has(@forms[i].bare) }
+    invariant every bare in seen {
+      any i in 0..done { @forms[i].bare == bare }
+    }
+
+    if seen.has(form.bare) or not form.check_spellings() { return false }
+    seen.add(form.bare)
+  }
+
+  true
+}
+
+fn Form.check_spellings(self) -> Bool {
+  claim result == @owns_its_spellings()
+
+  for spelling in @spellings {
+    if marks.read(spelling).bare != @bare { return false }
+  }
+
+  true
 }
 
 // A recipe's streams as numbers, each of which is known to be in the book's lists.

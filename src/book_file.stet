@@ -18,8 +18,10 @@ pub fn decode(file: [u8]) -> Book {
 }
 
 // The book may be the only copy of a recipe, so a file is read back in full before it's saved.
+// So is its word list, where a mistake would hide passages from a search.
 pub fn encode(texts: Texts) -> List<u8> {
   claim holds(result, texts)
+  claim decode(result) returns saved and saved.texts() == texts and saved.is_indexed()
 
   var file = copy signature
   bytes.encode_to(packing.pack(texts), edit file)
@@ -32,5 +34,10 @@ pub fn encode(texts: Texts) -> List<u8> {
 }
 
 fn holds(file: [u8], texts: Texts) -> Bool {
-  (decode(file).texts() == texts) catch _ { false }
+  {
+    saved = decode(file)
+    saved.texts() == texts and saved.check_index()
+  } catch _ {
+    false
+  }
 }

@@ -16,6 +16,23 @@ test "the check before a save notices a changed, missing or extra recipe" {
   expect not holds(file, changed) and not holds(file, fewer) and not holds(file, more)
 }
 
+fn file_of(book: Book) -> List<u8> {
+  var file = signature + bytes.encode(book)
+  file.put_le32(crc.crc32(0, file))
+  file
+}
+
+test "the check before a save notices a book that reads back but would be searched wrongly" {
+  good = packing.pack(sample())
+  var misfiled = copy good, doubled = copy good
+  misfiled.forms[0].bare = "bun"
+  doubled.forms.push(good.forms[0])
+  expect holds(file_of(good), sample())
+  for bad in [misfiled, doubled] {
+    expect bad.texts() == sample() and not holds(file_of(bad), sample())
+  }
+}
+
 test "every flipped bit and every cut is noticed" {
   file = encode(sample())
   for at in 0..file.size {

@@ -1,5 +1,7 @@
 // Finds a typed phrase in one recipe. The bare forms are looked for in the compressed bytes, and
 // the accents are only unpacked for a recipe that has them.
+part proofs/phrase
+
 import ./book { Book, Form, Recipe, Streams }
 import ./dense
 import ./marks { Fit, Syllable }
@@ -246,21 +248,40 @@ spec fn is_right(found: Match, typed: [Syllable], recipe: Recipe) -> Bool {
     and found.line == 1 + breaks_in(recipe, found.start + 1)
 }
 
-proof fn fitting_passage_has_forms(phrase: Phrase, recipe: Recipe, start: Int) {
-  require identical(recipe.book, phrase.book), phrase.book.is_indexed()
-  require passage_fit(phrase.typed, recipe, start) is not none
+// A mark that's typed is never matched to a different mark, anywhere in a phrase.
+pub proof fn no_mark_is_mistaken(typed: [Syllable], recipe: Recipe, start: Int) {
+  require passage_fit(typed, recipe, start) is not none
 
-  claim dense.occurs_at(
-    recipe.forms.map(form => Int(form)),
-    dense.numbers_in(phrase.pattern),
-    start,
-  )
-
-  prove every i in 0..phrase.typed.size {
-    written_at(recipe, start + i).bare == phrase.typed[i].bare
+  claim every i, mine in typed {
+    written_at(recipe, start + i).bare == mine.bare
+      and not marks.clashes(mine, written_at(recipe, start + i))
   }
 
-  prove every i in 0..phrase.typed.size {
-    recipe.forms[start + i] == dense.numbers_in(phrase.pattern)[i]
+  // Either the passage has every mark that was typed, or it's set apart and has none at all.
+  claim every i, mine in typed {
+    if passage_fit(typed, recipe, start) == :unmarked {
+      written_at(recipe, start + i).marks.is_empty()
+    } else {
+      marks.has_marks_of(written_at(recipe, start + i), mine)
+    }
   }
+}
+
+// A passage within one paragraph is a sure match, however many of its marks are left out.
+pub proof fn marks_may_be_left_out(typed: [Syllable], recipe: Recipe, start: Int) {
+  require 0 <= start <= recipe.size() - typed.size
+  require every i in 1..typed.size { breaks_before(recipe, start + i) <= 1 }
+  require every i, mine in typed {
+    written_at(recipe, start + i).bare == mine.bare
+      and mine.marks.all(mark => written_at(recipe, start + i).marks.has(mark))
+  }
+
+  claim passage_fit(typed, recipe, start) is some(:same | :fuller)
+}
+
+// Nothing is missed when `Phrase.in_book` gives up.
+pub proof fn no_passage_lacks_a_form(typed: Typed, recipe: Recipe, start: Int) {
+  require recipe.book.is_indexed(), passage_fit(typed, recipe, start) is not none
+
+  claim if Phrase.in_book(typed, recipe.book) returns phrase { phrase is not none }
 }
