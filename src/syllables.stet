@@ -11,14 +11,25 @@ type Kind = letter | digit | mark | other
 pub data Piece { syllable: Str, gap: Str }
 
 pub type Pieces { pub readonly first_gap: Str, rest: Str }
+  claim @rest.is_empty() or kind_at(@rest, 0).0 is :letter | :digit
 
 pub fn split(text: Str) -> Pieces {
+  claim result.first_gap + result.rest == text
+
   end = gap_end(text, 0)
   Pieces { first_gap: text[..end], rest: text[end..] }
 }
 
 pub Pieces is Iterator {
   fn next(edit self) -> Piece? {
+    claim (result is none) == (old @rest).is_empty()
+    claim if result is some(piece) { old @rest == piece.syllable + piece.gap + @rest }
+
+    // Lines are counted in the gaps alone.
+    claim if result is some(piece) {
+      not piece.syllable.is_empty() and not piece.syllable.bytes.has('\n')
+    }
+
     text = @rest
     if text.is_empty() { return none }
     middle = syllable_end(text)
@@ -26,6 +37,23 @@ pub Pieces is Iterator {
     @rest = text[end..]
     Piece { syllable: text[..middle], gap: text[middle..end] }
   }
+}
+
+// The pieces of any text join up to make it again. Nothing calls this, and it's only here to be
+// proved.
+pub fn reads_back(text: Str) -> Bool {
+  claim result
+
+  pieces = split(text)
+  var joined = "{pieces.first_gap}"
+  for piece in pieces {
+    invariant joined + _rest.rest == text
+
+    joined.add(piece.syllable)
+    joined.add(piece.gap)
+  }
+
+  joined == text
 }
 
 // Whether c is a visible mark that's written as a character of its own, after its letter.
