@@ -1,5 +1,7 @@
 // A canonical Huffman code, for choosing among a few things that are ranked from the commonest
 // down. Where there's only one thing to choose, that takes no bits at all.
+part proofs/huffman
+
 import cursor/bits
 
 // This many bits can be read with one load. A longer codeword would need a text of about a million
@@ -16,6 +18,13 @@ const not_short: u8 = 0xff
 // `per_length` says how many codewords have 0 bits, how many have 1, and so on. Codewords are given
 // out in numerical order, shortest first, so that's all that has to be saved.
 pub type Code { per_length: List<u32>, short: [u8; 1 << short_length] }
+  claim @per_length.size <= max_length + 1 and has_room(@per_length, @per_length.size)
+  claim every index in 0..1 << short_length { is_entry_for(@per_length, index, @short[index]) }
+
+// Whether this is the rank's codeword.
+pub spec fn Code.gives(self, rank: Int, codeword: Codeword) -> Bool {
+  rank_of(@per_length, codeword.bits, codeword.length) == rank
+}
 
 pub Code is StandIn {
   fn stand_in(self) -> List<u32> { copy @per_length }
@@ -24,15 +33,38 @@ pub Code is StandIn {
 
 // Returns none if there's no room for that many codewords, or some are too long.
 fn Code.of(take per_length: List<u32>) -> Code? {
+  claim if result is some(code) { code.per_length == per_length }
+
   if per_length.size > max_length + 1 { return none }
   var short = [not_short; 1 << short_length], filled = 0, rank = 0, room = 1
   for length, count in per_length {
+    invariant has_room(per_length, length) and room == (1 << length) - first_of(per_length, length)
+    invariant if length <= short_length {
+      rank == per_length[..length].sum()
+        and filled == first_of(per_length, length) * (1 << (short_length - length))
+        and 0 <= rank <= filled
+    }
+
+    invariant every index in 0..1 << short_length { is_entry_for(per_length, index, short[index]) }
+
     if count > room { return none }
     room = 2 * (room - count)
     if length > short_length { continue }
 
     span = 1 << (short_length - length)
-    for _ in 0..count {
+    for done in 0..count {
+      invariant rank == per_length[..length].sum() + done and 0 <= rank <= filled
+      invariant filled == (first_of(per_length, length) + done) * span
+      invariant every index in 0..1 << short_length {
+        is_entry_for(per_length, index, short[index])
+      }
+
+      prove every index in filled..filled + span {
+        is_entry_for(per_length, index, u8.wrap((rank << 3) | length))
+      } by {
+        cases length
+      }
+
       short[filled..filled + span].fill(u8((rank << 3) | length))
       filled += span
       rank += 1
@@ -46,6 +78,9 @@ pub data Codeword { bits: Int, length: Length }
 
 // Returns the code that takes the fewest bits for ranks that occur this often.
 pub fn Code.for_counts(counts: [u32]) -> Code {
+  // Every rank gets a codeword.
+  claim result.per_length.sum() == counts.size
+
   // The leaves, rarest first, are followed by the joined nodes, which are made in order of weight
   // too. So the lightest node that's left is always at the front of one of those two runs.
   leaves = counts.size
@@ -74,7 +109,9 @@ pub fn Code.for_counts(counts: [u32]) -> Code {
   for node in reverse 0..parents.size - 1 { depths[node] = depths[parents[node]] + 1 }
 
   var per_length = List<u32>()
-  for depth in depths[..leaves] {
+  for done, depth in depths[..leaves] {
+    invariant per_length.sum() == done
+
     per_length.grow_to(depth + 1, 0)
     per_length[depth] += 1
   }
@@ -84,9 +121,20 @@ pub fn Code.for_counts(counts: [u32]) -> Code {
 
 // Returns the codeword of each rank.
 pub fn Code.codewords(self) -> List<Codeword> {
+  claim result.size == @per_length.sum()
+  claim every rank, codeword in result { @gives(rank, codeword) }
+
   var codewords = List<Codeword>(), next = 0
   for length, count in @per_length {
-    for _ in 0..count {
+    invariant next == first_of(@per_length, length)
+      and codewords.size == @per_length[..length].sum()
+    invariant every rank, codeword in codewords { @gives(rank, codeword) }
+
+    for done in 0..count {
+      invariant next == first_of(@per_length, length) + done
+      invariant codewords.size == @per_length[..length].sum() + done
+      invariant every rank, codeword in codewords { @gives(rank, codeword) }
+
       codewords.push(Codeword { bits: next, length })
       next += 1
     }
@@ -104,17 +152,32 @@ pub inline fn Codeword.write(self, edit out: bits.Writer) {
 
 // Reads one rank. Returns none if the bits run out, or aren't a codeword.
 pub inline fn Code.read(self, edit input: bits.Reader) -> Int? {
+  claim reads(@per_length, old input, input, result)
+
   entry = @short[Int(input.peek() >> (64 - short_length))]
+  proof short_prefixes(input.peek())
+  proof no_codeword_starts_another(@per_length, input.peek(), entry & 7)
   if entry == not_short { return @read_long(edit input) }
   input.skip(entry & 7) catch _ { return none }
   Int(entry >> 3)
 }
 
 fn Code.read_long(self, edit input: bits.Reader) -> Int? {
+  claim reads(@per_length, old input, input, result)
+
+  spec whole = input.peek()
+
   // `offset` is how far the bits read so far come after the first codeword of their length.
   var window = input.peek(), offset = 0, shorter = 0
   for length, count in @per_length {
+    invariant window == whole <<% length and shorter == @per_length[..length].sum()
+    invariant 0 <= offset and offset == prefix(whole, length) - first_of(@per_length, length)
+    invariant every earlier in 0..length {
+      rank_of(@per_length, prefix(whole, earlier), earlier) is none
+    }
+
     if offset < count {
+      proof no_codeword_starts_another(@per_length, whole, length)
       input.skip(length) catch _ { return none }
       return shorter + offset
     }
@@ -125,4 +188,15 @@ fn Code.read_long(self, edit input: bits.Reader) -> Int? {
   }
 
   none
+}
+
+// If the input starts with a rank's whole codeword, that rank is read, and the input is moved past
+// it.
+spec fn reads(per_length: [u32], before: bits.Reader, after: bits.Reader, read_rank: Int?) -> Bool {
+  every length in 0..per_length.size {
+    if length <= before.remaining()
+        and rank_of(per_length, prefix(before.peek(), length), length) is some(rank) {
+      read_rank == rank and after.position == before.position + length
+    }
+  }
 }
