@@ -145,9 +145,49 @@ pub fn Code.codewords(self) -> List<Codeword> {
   codewords
 }
 
-pub inline fn Codeword.write(self, edit out: bits.Writer) {
-  if @length > 32 { out.put(@bits >> 32, @length - 32) }
-  out.put(@bits, min(@length, 32))
+// This is a bits.Writer whose fields the claims can name. `word` ends with the `pending` bits that
+// aren't in `bytes` yet.
+pub type Writer { bytes: List<u8> = [], word: u64 = 0, pending: Int = 0 } where 0 <= pending < 32
+
+pub fn Writer.new() -> Writer { Writer {} }
+
+pub inline fn Writer.write(edit self, codeword: Codeword) {
+  claim @adds(old self, codeword.bits, codeword.length)
+
+  proof high_half(codeword.bits)
+  if codeword.length > 32 { @put(codeword.bits >> 32, codeword.length - 32) }
+  @put(codeword.bits, min(codeword.length, 32))
+}
+
+inline fn Writer.put(edit self, value: Int, length: Int) {
+  require 0 <= length <= 32
+  claim @adds(old self, value, length)
+
+  bits.append(edit @bytes, edit @word, edit @pending, u64.wrap(value), length)
+  proof word_takes_bits(old @word, value, length, @word)
+  proof if @bytes.size > old @bytes.size {
+    prove every i in 0..4 {
+      @bytes[old @bytes.size + i] == u8.wrap(u32.wrap(@word >> @pending) >> (24 - 8 * i))
+    } by {
+      cases i
+    }
+
+    four_bytes(@word, @pending)
+  }
+
+  proof bytes_take_bits(old @bytes, @bytes, @word, old @pending + length)
+}
+
+pub fn Writer.finish(take self) -> List<u8> {
+  claim result.size == (@size() + 7) / 8
+  claim every at in 0..@size() { bits.bit_at(result, at) == @bit(at) }
+
+  Writer { bytes, word, pending } = take self
+  spec before = bytes
+  var out = take bytes, last = word, count = pending
+  bits.pad(edit out, edit last, edit count)
+  proof bytes_take_bits(before, out, word, pending)
+  out
 }
 
 // Reads one rank. Returns none if the bits run out, or aren't a codeword.
@@ -188,6 +228,47 @@ fn Code.read_long(self, edit input: bits.Reader) -> Int? {
   }
 
   none
+}
+
+// Any ranks that are written in a code are read back, with less than a byte left over. Nothing
+// calls this, and it's only here to be proved.
+pub fn reads_back(counts: [u32], ranks: [Size]) -> Bool {
+  require every rank in ranks { rank < counts.size }
+  claim result
+
+  code = Code.for_counts(counts)
+  codewords = code.codewords()
+  spec written = ranks.map(rank => codewords[rank])
+  var out = Writer.new()
+  for done, rank in ranks {
+    invariant out.size() == start_of(written, done)
+    invariant every i in 0..done { start_of(written, i + 1) <= out.size() }
+    invariant every i in 0..done {
+      every at in start_of(written, i)..start_of(written, i + 1) {
+        out.bit(at) == bit_of(written[i].bits, start_of(written, i + 1) - 1 - at)
+      }
+    }
+
+    out.write(codewords[rank])
+  }
+
+  bytes = out.finish()
+  var input = bits.reader(bytes)
+  for done, rank in ranks {
+    invariant input.position == start_of(written, done)
+
+    proof prefix_is_codeword(
+      input.peek(),
+      bytes,
+      input.position,
+      written[done].bits,
+      written[done].length,
+      written[done].length,
+    )
+    if code.read(edit input) != rank { return false }
+  }
+
+  input.remaining() < 8
 }
 
 // If the input starts with a rank's whole codeword, that rank is read, and the input is moved past

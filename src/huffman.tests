@@ -1,11 +1,11 @@
 fn written(code: Code, ranks: [Int]) -> List<u8> {
   codewords = code.codewords()
-  var out = bits.Writer.new()
-  for rank in ranks { codewords[rank].write(edit out) }
+  var out = Writer.new()
+  for rank in ranks { out.write(codewords[rank]) }
   out.finish()
 }
 
-fn reads_back(code: Code, ranks: [Int]) -> Bool {
+fn decodes(code: Code, ranks: [Int]) -> Bool {
   bytes = written(code, ranks)
   var input = bits.reader(bytes)
   ranks.all(rank => code.read(edit input) == rank) and input.remaining() < 8
@@ -19,12 +19,12 @@ test "a code, worked by hand" {
 
 test "the only choice takes no bits" {
   code = Code.for_counts([7])
-  expect written(code, [0, 0, 0]).is_empty() and reads_back(code, [0, 0, 0])
+  expect written(code, [0, 0, 0]).is_empty() and decodes(code, [0, 0, 0])
 }
 
 test "any ranks read back" (first: u32, others: List<u32>, picks: List<u8>) {
   counts = others + [first]
-  expect reads_back(Code.for_counts(counts), picks.map(pick => Int(pick) % counts.size))
+  expect decodes(Code.for_counts(counts), picks.map(pick => Int(pick) % counts.size))
 }
 
 // The least total is the sum of all the weights that are made by joining the two lightest.
@@ -51,7 +51,7 @@ test "codewords of over 32 bits read back" {
   for i in 2..46 { counts.push(counts[i - 1] + counts[i - 2]) }
   code = Code.for_counts(counts.reversed())
   expect code.per_length.size > 40
-  expect reads_back(code, List.filled_by(counts.size, rank => rank))
+  expect decodes(code, List.filled_by(counts.size, rank => rank))
 }
 
 test "bits that run out or aren't a codeword are refused" {

@@ -1,7 +1,6 @@
 // Packs texts into a book. The codes depend on what's common in the whole collection, so one pass
 // counts every spelling and gap, and a second writes the streams.
 import parallel
-import cursor/bits
 import ./book { Book, Form, Streams, Texts }
 import ./dense
 import ./huffman { Code, Codeword }
@@ -90,13 +89,13 @@ fn make_forms(spellings: Tally) -> (List<Form>, List<Encoding>) {
 }
 
 fn write_streams(numbers: Numbered, encodings: [Encoding], gap_codewords: [Codeword]) -> Streams {
-  var bare = List<u8>(), accents = bits.Writer.new(), gaps = bits.Writer.new()
+  var bare = List<u8>(), accents = huffman.Writer.new(), gaps = huffman.Writer.new()
   for number in numbers.spellings {
     encoding = encodings[number]
     dense.put(edit bare, encoding.form)
-    encoding.accent.write(edit accents)
+    accents.write(encoding.accent)
   }
 
-  for number in numbers.gaps { gap_codewords[number].write(edit gaps) }
+  for number in numbers.gaps { gaps.write(gap_codewords[number]) }
   Streams { bare, accents: accents.finish(), gaps: gaps.finish() }
 }
