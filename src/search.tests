@@ -40,6 +40,10 @@ test "spellings are counted whatever their capitals, spacing and Unicode form" {
   expect suggested("ca kho", texts) == ["3 cá kho 1:2", "1 cá khô 0:1", "1 cà, khô 2:2"]
 }
 
+test "the look-alike of Đ is suggested and counted as đ" {
+  expect suggested("duong", ["\u{d0}ường", "đường, Đường"]) == ["3 đường 0:1"]
+}
+
 test "a suggestion keeps every mark that was typed, and adds one" {
   texts = ["cá kho; cá khô; cà khô; ca khô"]
   expect suggested("cá kho", texts) == ["1 cá khô 0:1"]

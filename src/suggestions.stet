@@ -41,9 +41,7 @@ fn Tally.add(edit self, text: Str, sightings: Sightings) {
 // Those that differ only in capitals, spacing or Unicode form count as one.
 pub fn Tally.ranked(self) -> List<Suggestion> {
   var tidied = Tally {}
-  for written, sightings in @seen {
-    tidied.add(unicode.nfc(unicode.lower(excerpt.on_one_line(written))), sightings)
-  }
+  for written, sightings in @seen { tidied.add(tidy(written), sightings) }
 
   var ranked = tidied.seen.map((spelling, seen) => {
     Suggestion { spelling, count: seen.count, recipe: seen.recipe, line: seen.line }
@@ -51,4 +49,9 @@ pub fn Tally.ranked(self) -> List<Suggestion> {
 
   ranked.sort_by_int(suggestion => -suggestion.count)
   ranked
+}
+
+// The capital of the Icelandic ð is often typed for Đ, and would look wrong in lower case.
+fn tidy(written: Str) -> Text {
+  unicode.nfc(unicode.lower(excerpt.on_one_line(written).replace("\u{d0}", "Đ")))
 }
