@@ -108,6 +108,62 @@ test "the suggestions are those of a plain count" (recipes: [List<(Word, Word)>;
   })
 }
 
+table Gap   | text: Str {
+  space     | " "
+  comma     | ",\t"
+  line      | "\n"
+  crlf      | ".\r\n"
+  paragraph | "\r\n\r\n"
+  lone_cr   | "\r"
+  separator | "\u{2028}"
+}
+
+// Puts these words and gaps as a suggestion would, without the program's Unicode tables.
+fn plainly(text: Str) -> Text {
+  var plain = text.replace("\u{2028}", " ")
+  for word in Word.all { plain = plain.replace(word.text, word.lower) }
+  plain.words().list().join(" ")
+}
+
+// Opens a place such as "phở:3", and says whether these words begin on its first line.
+fn opens_at(place: Str, words: Str) -> Bool {
+  (name, some(line)) = place.cut_last(':') else return false
+  shown = run_command("show '{name}' --line {line}").stdout
+  plainly(shown).find_bytes(words) is some(at) and at < plainly(shown.cut('\n').0).size
+}
+
+// Each of these would also fit the name after it, if it weren't taken exactly.
+const similar_names: [Text; 3] = ["pho: 1", "phơ: 1", "Phở: 1"]
+
+type ShortRecipe = List<(Gap, Word)> where it.size <= 8
+
+test "each place that find prints opens at its passage or its spelling" (
+  recipes: [ShortRecipe; 3],
+  typed: Word,
+  has_second_word: Bool,
+) with scenarios {
+  scenarios.run(main, autostart: false, () => {
+    for i, words in recipes {
+      text = words.map(((gap, word)) => "{gap.text}{word.text}").join("") + "\n\nbờ\nbò Bơ bò"
+      expect run_command("add - --name '{similar_names[i]}'", input: text).exit_code == 0
+    }
+
+    printed = run_command("find {typed.text}{if has_second_word { " bo" } else { "" }}").stdout
+    (passages, spellings) = printed.cut_text("Spellings with more marks:\n")
+    expect not passages.is_empty() and (spellings is not none or not has_second_word)
+    for row in passages.lines().filter(line => line.starts_with("  ")) {
+      (before, some(after)) = row.trim().cut('[') else panic("a passage has its match in brackets")
+      place = before[..before.find_last(':') else 0]
+      expect opens_at(place, plainly(after.cut(']').0))
+    }
+
+    for row in (spellings else "").lines() {
+      [_, spelling, see] = row.trim().split_text("  ") else panic("a suggestion has three columns")
+      expect opens_at(see.trim_prefix("(see ").trim_suffix(")"), spelling)
+    }
+  })
+}
+
 test "a search that finds nothing, or can't be made, says so" with scenarios {
   with_tool(() => {
     expect run_command(each("find phố", "find bún", "find bo pho"))
