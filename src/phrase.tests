@@ -1,4 +1,5 @@
 import ./packing
+import ./search { Place }
 
 fn matches(phrase: Str, text: Str) -> List<Match> {
   book = packing.pack(Map.of_pairs([("a", "{text}")]))
@@ -63,17 +64,73 @@ fn model_fit(typed: [Word], written: [(Gap, Word)]) -> Fit? {
   if lacks_marks { :unmarked } else if adds_marks { :fuller } else { :same }
 }
 
+fn model_matches(typed: [Word], written: [(Gap, Word)]) -> List<Match> {
+  var expected = List<Match>()
+  for start in 0..written.size - typed.size + 1 {
+    fit = model_fit(typed, written[start..]) else continue
+    line = 1 + written[..start + 1].sum(((gap, _)) => gap.breaks)
+    expected.push(Match { start, end: start + typed.size, line, fit })
+  }
+
+  expected
+}
+
+fn text_of(written: [(Gap, Word)]) -> Text {
+  written.map(((gap, word)) => "{gap.text}{word.text}").join("")
+}
+
 test "the matches are those of a plain model" (written: List<(Gap, Word)>, words: [Word; 3]) {
-  text = written.map(((gap, word)) => "{gap.text}{word.text}").join("")
   for size in 1..=3 {
     typed = words[..size]
-    var expected = List<Match>()
-    for start in 0..written.size - size + 1 {
-      fit = model_fit(typed, written[start..]) else continue
-      line = 1 + written[..start + 1].sum(((gap, _)) => gap.breaks)
-      expected.push(Match { start, end: start + size, line, fit })
+    expect matches(typed.map(word => word.text).join(" "), text_of(written))
+      == model_matches(typed, written)
+  }
+}
+
+// Numbers for the two forms, where the code of one is the tail of the other's, or starts like it.
+table Numbering | numbers: [u32; 2] {
+  one_and_two   | [1, 241]
+  three_and_one | [4081, 1]
+  two_and_three | [241, 4081]
+  the_same_lead | [241, 240]
+}
+
+// Gives a book's forms the numbers that they might have in a large collection.
+fn renumbered(take small: Book, numbers: [u32]) -> Book {
+  var forms = List.filled(4082, Form { bare: "", spellings: [], code: small.gap_code })
+  for i, form in small.forms { forms[numbers[i]] = form }
+  for _, edit streams in small.recipes {
+    before = dense.decode(streams.bare, numbers.size) else panic("there are two bare forms")
+    streams.bare.clear()
+    for number in before { dense.put(edit streams.bare, numbers[number]) }
+  }
+
+  Book { ..small, forms }
+}
+
+test "several recipes, whose forms take up to three bytes, are searched as the model is" (
+  recipes: [List<(Gap, Word)>; 3],
+  words: [Word; 3],
+  numbering: Numbering,
+) {
+  texts = Map.of_pairs(List.filled_by(3, i => ("{2 - i}", text_of(recipes[2 - i]))))
+  large = renumbered(packing.pack(texts), numbering.numbers)
+  expect large.texts() == texts
+  for size in 1..=3 {
+    var sure = List<Place>(), unmarked = List<Place>(), suggested = 0
+    for i, written in recipes {
+      for expected in model_matches(words[..size], written) {
+        edit places = if expected.fit is :unmarked { unmarked } else { sure }
+        places.push(Place { recipe: "{i}", line: expected.line })
+        if expected.fit is :fuller { suggested += 1 }
+      }
     }
 
-    expect matches(typed.map(word => word.text).join(" "), text) == expected
+    typed = parse(words[..size].map(word => word.text).join(" "))
+    found = search.find(large, typed, sure.size + unmarked.size)
+    expect found.sure.shown.map(passage => copy passage.place) == sure
+    expect found.unmarked.shown.map(passage => copy passage.place) == unmarked
+    expect found.sure.total == sure.size and found.unmarked.total == unmarked.size
+    expect found.spellings.ranked().sum(suggestion => suggestion.count) == suggested
   }
 }
