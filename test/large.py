@@ -15,13 +15,15 @@ import time
 import unicodedata
 
 TONES = "\u0300\u0301\u0303\u0309\u0323"
+SUGGESTION = r" +([\d,]+)  (.*)  \(see (r\d+):(\d+)\)"
 rng = random.Random(1)
 
 
-def run(*arguments, code=0):
+def run(*arguments, code=0, timed=True):
     start = time.monotonic()
     done = subprocess.run([os.environ["PROGRAM"], *arguments], capture_output=True)
-    print(f"{time.monotonic() - start:6.3f} s  {' '.join(arguments)[:60]}")
+    if timed:
+        print(f"{time.monotonic() - start:6.3f} s  {' '.join(arguments)[:60]}")
     assert done.returncode == code, (done.returncode, done.stderr)
     return done.stdout.decode()
 
@@ -67,11 +69,12 @@ def make_recipes(count):
 
 
 def plain_search(phrase, recipes, apart):
-    """Returns the places of the sure and the unmarked passages, and the count of each spelling."""
+    """Returns the places of the sure and the unmarked passages, and the spellings in order,
+    each with its count and its first place."""
     typed = [take_apart(word) for word in phrase.split()]
     words = ["|".join(word for word in apart if apart[word][0] == bare) for bare, _ in typed]
     pattern = re.compile(r"\b(?=(" + r"\W+".join(f"(?:{each})" for each in words) + r")\b)")
-    sure, unmarked, spellings = [], [], collections.Counter()
+    sure, unmarked, spellings = [], [], collections.defaultdict(list)
     for name, text in recipes.items():
         for found in pattern.finditer(text):
             if "\n\n" in found[1]:
@@ -81,23 +84,60 @@ def plain_search(phrase, recipes, apart):
             if all(mine <= theirs for mine, theirs in pairs):
                 sure.append(place)
                 if any(mine < theirs for mine, theirs in pairs):
-                    spellings[" ".join(found[1].split())] += 1
+                    spellings[" ".join(found[1].split())].append(place)
             elif not any(theirs for _, theirs in pairs):
                 unmarked.append(place)
-    return sure, unmarked, spellings
+    rows = [(spelling, len(places), places[0]) for spelling, places in spellings.items()]
+    return sure, unmarked, sorted(rows, key=lambda row: -row[1])
 
 
-def printed_search(phrase):
-    sure, unmarked, spellings = [], [], {}
-    for section in run("find", phrase).split("\n\n"):
+def printed_search(phrase, timed):
+    sure, unmarked, spellings = [], [], []
+    for section in run("find", phrase, timed=timed).split("\n\n"):
         heading, _, rows = section.partition("\n")
         if heading.startswith("Spellings"):
-            for count, spelling in re.findall(r"^ +([\d,]+)  (.*)  \(see r\d+:\d+\)$", rows, re.M):
-                spellings[spelling] = int(count.replace(",", ""))
+            for row in rows.splitlines():
+                count, spelling, *place = re.fullmatch(SUGGESTION, row).groups()
+                spellings.append((spelling, int(count.replace(",", "")), tuple(place)))
         else:
             places = re.findall(r"^  (r\d+):(\d+): ", rows, re.M)
             (unmarked if "without" in heading else sure).extend(places)
     return sure, unmarked, spellings
+
+
+def check_opens(spelling, name, line):
+    """The spelling has to begin on the first line that `show` prints."""
+    shown = nfc(run("show", name, "--line", line, timed=False)).lower()
+    found = re.search(r"\b" + r"\s+".join(map(re.escape, spelling.split())) + r"\b", shown)
+    assert found and "\n" not in shown[: found.start()], (spelling, name, line)
+
+
+def check_search(phrase, recipes, apart, timed):
+    """Types the phrase with all of its marks, without its tones, and with no marks."""
+    toneless = nfc(re.sub(f"[{TONES}]", "", unicodedata.normalize("NFD", phrase)))
+    for typed in dict.fromkeys([phrase, toneless, take_apart(phrase)[0]]):
+        printed = printed_search(typed, timed)
+        assert printed == plain_search(typed, recipes, apart), typed
+        for spelling, _, place in printed[2][:1] + printed[2][1:][-1:]:
+            check_opens(spelling, *place)
+
+
+def check_drawn_phrases(recipes, apart):
+    """Searches for phrases of two to five syllables that are cut from the recipes."""
+    bare = {
+        name: " ".join(apart[word][0] for word in re.findall(r"\w+", text))
+        for name, text in recipes.items()
+    }
+    for name in rng.sample(list(recipes), 150):
+        written = re.findall(r"\w+", rng.choice(recipes[name].strip().split("\n\n")))
+        size = min(rng.randint(2, 5), len(written))
+        start = rng.choice([0, len(written) - size, rng.randint(0, len(written) - size)])
+        phrase = " ".join(written[start : start + size])
+
+        # The plain scan is slow, so it only gets the recipes that have the phrase's letters.
+        letters = take_apart(phrase)[0]
+        likely = {other: text for other, text in recipes.items() if letters in bare[other]}
+        check_search(phrase, likely, apart, timed=False)
 
 
 def check_collection(count):
@@ -114,9 +154,8 @@ def check_collection(count):
     tidied = {name: nfc(text).lower() for name, text in recipes.items()}
     apart = {word: take_apart(word) for word in words + [take_apart(word)[0] for word in words]}
     for phrase in [words[0], words[2000], f"{words[1]} {words[0]}"]:
-        toneless = nfc(re.sub(f"[{TONES}]", "", unicodedata.normalize("NFD", phrase)))
-        for typed in dict.fromkeys([phrase, toneless, take_apart(phrase)[0]]):
-            assert printed_search(typed) == plain_search(typed, tidied, apart), typed
+        check_search(phrase, tidied, apart, timed=True)
+    check_drawn_phrases(tidied, apart)
     run("find", "-n", "10", take_apart(words[0])[0])
 
     run("remove", "r00001")
@@ -137,5 +176,9 @@ check_shape("one-word", "ở" * 1_000_000 + " bò", "bo", "1 passage found")
 check_shape("one-gap", "bò" + "." * 3_000_000 + "bò", "bo bo", "1 passage found")
 check_shape("many-marks", "a" + "\u0301\u0323" * 100_000, "á", "1 passage found")
 check_shape("many-forms", " ".join(map(str, range(300_000))), "299998 299999", "1 passage found")
+# Each number there is its own form's number. These are at the ends of each length of code.
+for number in [0, 239, 240, 4079, 4080, 65_519, 65_520]:
+    found = run("--book", "many-forms.book", "find", str(number))
+    assert found.startswith("1 passage found") and f"[{number}]" in found, found
 spellings = map("".join, itertools.product("aàáãảạăâ", repeat=5))
 check_shape("many-spellings", " ".join(spellings), "aaaaa", "32,768 passages found")
