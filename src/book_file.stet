@@ -11,6 +11,11 @@ const checksum_size = 4
 pub data NotABook {}
 
 pub fn decode(file: [u8]) -> Book {
+  claim if succeeds {
+    file.size >= checksum_size
+      and file.le32(file.size - checksum_size) == crc.crc32(0, file[..file.size - checksum_size])
+  }
+
   if not file.starts_with(signature) { fail NotABook {} }
   end = file.size - checksum_size
   if end < signature.size or file.le32(end) != crc.crc32(0, file[..end]) { fail Damaged {} }

@@ -99,7 +99,15 @@ fn read_book_file(path: Path) -> List<u8> {
 
 // Every change goes through here. Runs take turns, and the file is replaced whole or not at all.
 fn change_book<E>(path: Path, change: pure fn(edit Texts) fails E) {
+  claim never uses files except [io.update]
+
   io.update(path, saved => {
+    // A file that doesn't read as a book is never written over.
+    claim if succeeds and saved is some(file) { book_file.decode(file) succeeds }
+
+    // What's saved has passed the check before a save.
+    claim if succeeds { last book_file.encode returned checked and result == checked }
+
     var texts = if saved is some(file) { book_file.decode(file).texts() } else { Texts() }
     change(edit texts)
     book_file.encode(texts)
