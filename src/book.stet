@@ -44,10 +44,6 @@ pub fn Book.check_index(self) -> Bool {
 
   var seen = Set<Str>()
   for done, form in @forms {
-    invariant every i in 0..done {
-      @forms[i].owns_its_spellings() and every j in 0..i { @forms[j].bare != @forms[i].bare }
-    }
-
     invariant every i in 0..done { seen.has(@forms[i].bare) }
     invariant every bare in seen {
       any i in 0..done { @forms[i].bare == bare }

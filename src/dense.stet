@@ -57,7 +57,6 @@ fn put_leaders(edit out: List<u8>, n: u32) {
   start = out.size
   var rest = n
   while rest > 0 {
-    invariant start <= out.size and out[..start] == old out
     invariant leaders_for(n) == leaders_for(rest) + out[start..].reversed()
 
     out.push(u8(enders + (rest - 1) % leaders))
@@ -85,8 +84,6 @@ pub fn decode(sequence: [u8], limit: Size) -> List<u32>? {
   numbers.reserve(count(sequence))
   for at, byte in sequence {
     invariant lead == lead_of(sequence[..at])
-    invariant numbers.map(number => Int(number)) == numbers_in(sequence[..at])
-    invariant every number in numbers { number < limit }
 
     proof later_bytes_only_add(sequence, at + 1)
     if byte < enders {

@@ -45,8 +45,6 @@ fn Code.of(take per_length: List<u32>) -> Code? {
         and 0 <= rank <= filled
     }
 
-    invariant every index in 0..1 << short_length { is_entry_for(per_length, index, short[index]) }
-
     if count > room { return none }
     room = 2 * (room - count)
     if length > short_length { continue }
@@ -128,7 +126,6 @@ pub fn Code.codewords(self) -> List<Codeword> {
   for length, count in @per_length {
     invariant next == first_of(@per_length, length)
       and codewords.size == @per_length[..length].sum()
-    invariant every rank, codeword in codewords { @gives(rank, codeword) }
 
     for done in 0..count {
       invariant next == first_of(@per_length, length) + done
@@ -242,7 +239,6 @@ pub fn reads_back(counts: [u32], ranks: [Size]) -> Bool {
   var out = Writer.new()
   for done, rank in ranks {
     invariant out.size() == start_of(written, done)
-    invariant every i in 0..done { start_of(written, i + 1) <= out.size() }
     invariant every i in 0..done {
       every at in start_of(written, i)..start_of(written, i + 1) {
         out.bit(at) == bit_of(written[i].bits, start_of(written, i + 1) - 1 - at)

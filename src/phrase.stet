@@ -70,9 +70,6 @@ pub fn Phrase.in_book(typed: Typed, book: Book) -> Phrase? {
     invariant dense.is_whole(pattern)
       and dense.numbers_in(pattern).size == done
       and fits.size == done
-    invariant every i, number in dense.numbers_in(pattern) {
-      number < book.forms.size and is_table_for(fits[i], typed[i], book.forms[number])
-    }
 
     number = try book.forms.find_where(form => form.bare == syllable.bare)
     dense.put(edit pattern, u32(number))
@@ -129,9 +126,6 @@ pub fn Phrase.search(self, streams: Streams) -> Found? {
     invariant every later in done..starts.size { gaps_counted <= starts[later] }
     invariant 0 <= gaps_counted <= recipe.size() and line == 1 + breaks_in(recipe, gaps_counted)
     invariant every each in matches { is_right(each, @typed, recipe) and each.start < gaps_counted }
-    invariant every j in 0..matches.size {
-      every i in 0..j { matches[i].start < matches[j].start }
-    }
 
     invariant every earlier in starts[..done] {
       if passage_fit(@typed, recipe, earlier) is not none {

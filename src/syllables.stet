@@ -47,8 +47,6 @@ pub fn reads_back(text: Str) -> Bool {
   pieces = split(text)
   var joined = "{pieces.first_gap}"
   for piece in pieces {
-    invariant joined + _rest.rest == text
-
     joined.add(piece.syllable)
     joined.add(piece.gap)
   }

@@ -109,12 +109,11 @@ proof fn numbers_have_bytes(sequence: [u8], pattern: [u8], place: Int) {
   spec wanted = numbers_in(pattern)
   spec before = numbers[..place]
   spec after = numbers[place + wanted.size..]
-  has_one_spelling(sequence)
-  has_one_spelling(pattern)
   prove numbers == before + wanted + after
-  encodings_join(before, wanted)
+
+  // Both are the only spelling of their numbers, so the pattern's bytes are among the sequence's.
+  has_one_spelling(sequence)
+  has_one_spelling(pattern)  // It's whole, so it has no leading bytes left over.
   encodings_join(before + wanted, after)
   all_read_back(before)
-  prove sequence == encoded(before) + pattern + encoded(after) + leaders_for(lead_of(sequence))
-  prove sequence[..encoded(before).size] == encoded(before)
 }

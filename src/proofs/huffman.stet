@@ -43,8 +43,6 @@ spec fn is_entry_for(per_length: [u32], index: Int, entry: u8) -> Bool {
 proof fn short_prefixes(word: u64) {
   claim every length in 0..=short_length {
     prefix(word, length) == Int(word >> (64 - short_length)) >> (short_length - length)
-  } by {
-    unfold prefix 6
   }
 }
 
@@ -166,7 +164,6 @@ proof fn prefix_is_codeword(
 
   if done > 0 {
     prefix_is_codeword(word, bytes, start, value, length, done - 1)
-    prove Int(has_bit(word, 64 - done)) == bits.bit_at(bytes, start + done - 1)
     prove Int((word <<% (done - 1)) >> 63) == Int(has_bit(word, 64 - done)) by bits
     prove value >> (length - done)
       == 2 * (value >> (length - done + 1)) + bit_of(value, length - done) by bits

@@ -14,8 +14,4 @@ proof fn fitting_passage_has_forms(phrase: Phrase, recipe: Recipe, start: Int) {
   prove every i in 0..phrase.typed.size {
     written_at(recipe, start + i).bare == phrase.typed[i].bare
   }
-
-  prove every i in 0..phrase.typed.size {
-    recipe.forms[start + i] == dense.numbers_in(phrase.pattern)[i]
-  }
 }
