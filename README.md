@@ -50,17 +50,31 @@ Each syllable is the number of its bare form, such as `pho`, which takes one byt
 On a made-up collection of 109 MB, a syllable takes 10.4 bits and its accents and capitals 2.5, and the book is 31% of the text's size. On four cores, searching it takes from 0.06 s to about 0.2 s, and 0.8 s to print every passage of its commonest word. A change packs the whole book again, which at that size takes about 2 s and 450 MB. A book of just a few recipes is larger than they are, because of its word list.
 
 ## How far to trust it
-**Proved,** for one typed syllable and one written one, once each is taken apart into letters and marks:
-- They only match if their letters are the same, and a typed mark is never matched to a different mark.
+The proofs cover calls that finish, so they don't rule out a panic or running out of memory.
+
+**Proved of a syllable,** once it's taken apart into letters and marks (src/marks.stet):
+- A typed syllable only matches one with the same letters, and a typed mark is never matched to a different mark.
 - In a sure match, the written syllable has every typed mark, though a tone may be on another vowel of the same run. The only other match is with a syllable that has no marks.
 - Leaving out some or all of a syllable's marks still finds it.
+- A sure match counts as having more marks, which is what makes it a suggestion, only if it has one that wasn't typed. Otherwise each of its marks was typed.
+- Syllables that differ only in which vowel of a run has the tone, as `hoà` and `hòa` do, find each other, and neither counts as having more marks.
 
-Also proved: the steps that add and remove a recipe leave every other recipe's text alone, adding never writes over a different text without being told to, and only the one function that changes the book writes to a file.
+**Proved of searching one recipe** (src/phrase.stet and src/dense.stet):
+- Each typed syllable is compared with the one that's written in its place, and no mark in a phrase is matched to a different mark. A passage has every typed mark, or else is set apart and has no marks at all. It counts as having more marks just when one of its syllables does.
+- Searching the compressed bytes gives every passage that fits, however many of its marks are left out, and no other. Each comes once, in order, with the number of the line that it starts on. That none is missed relies on the check of the word list below. That a recipe was stored with the syllables that splitting it gives is only tested.
 
-**Checked on every change:** the new book is unpacked, and each recipe compared byte for byte with its text, before it's saved. **Checked on every run:** the book's checksum.
+**Proved of storing recipes:**
+- Three steps of packing each read back, whatever they're given: splitting a text into syllables, the code for bare forms, and the Huffman code down to its bytes.
+- The step behind `show --line N` gives all of a text from the start of that line on.
+- The steps that add and remove a recipe leave every other recipe's text alone, and adding never writes over a different text without being told to.
+- Only one function writes to a file. It only saves a book that has passed the checks below, and never over a file whose checksum is wrong.
+
+**Checked on every change,** before the new book is saved: it's unpacked and each recipe is compared byte for byte with its text, and its word list has to have each spelling under its own bare form, and no form twice. **Checked on every run:** the book's checksum.
 
 **Only tested:**
-- Taking syllables apart, with every Vietnamese vowel against every other.
-- Finding whole phrases, their line numbers, and the suggestions and their counts, against plain models. One is in Python, and runs on 2,000 recipes.
-- That packing works for any text, and that `show` prints what was stored.
-- That a crash, a power cut or a second run leaves the book whole, and that a damaged book is reported and left alone.
+- Taking a phrase and its syllables apart, and which marks are tones. Every Vietnamese vowel is tried against every other, and each tone on each vowel of a run.
+- Gathering the matches of all the recipes, counting the suggestions, and printing them. They're compared with plain models, on forms of up to three bytes. One model is in Python, and searches 2,000 recipes for about 150 phrases, each with and without its marks.
+- That each place that `find` prints opens by `show NAME --line N`, with its passage or spelling on the first line.
+- The word lists and the file that join those three steps, so that packing as a whole works for any text, and that `show` prints what was stored.
+- That a book which the first build saved still reads back and can be searched (test/old_book).
+- That a crash, a power cut or a second run leaves the book whole, and that a damaged book is reported.

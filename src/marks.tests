@@ -17,6 +17,8 @@ test compare {
   "dầu", "đầu"               => :fuller
   "đường", "Ðường"           => :same
   "hoà", "hòa"               => :same
+  "hòa", "hòà"               => :same
+  "hòà", "hòa"               => :same
   "hoá", "hòa"               => none
   "thủy", "thuỷ"             => :same
   "thuơ", "thưo"             => none
