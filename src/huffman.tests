@@ -61,6 +61,12 @@ test "bits that run out or aren't a codeword are refused" {
   expect incomplete.read(edit ones) is none
 }
 
+test "a long codeword that's cut short is refused" {
+  var input = bits.reader([0])
+  nine_bits = try Code.of([0, 0, 0, 0, 0, 0, 0, 0, 0, 1])
+  expect nine_bits.read(edit input) is none
+}
+
 test "an impossible code is refused" {
   expect Code.of([2]) is none and Code.of([0, 1, 3]) is none
   expect Code.of(List.filled(max_length + 2, u32(0))) is none

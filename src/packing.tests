@@ -44,3 +44,9 @@ test "streams that don't fit the book are refused" {
     expect packed.unpack(streams) fails book.Damaged {}
   }
 }
+
+test "a codeword for a spelling that the book doesn't list is refused" {
+  var packed = pack(one("cá bò bò bơ"))
+  packed.forms[0].spellings.truncate(1)
+  expect packed.unpack(packed.recipes["a"]) fails book.Damaged {}
+}
