@@ -100,6 +100,7 @@ fn read_book_file(path: Path) -> List<u8> {
 // Every change goes through here. Runs take turns, and the file is replaced whole or not at all.
 fn change_book<E>(path: Path, change: pure fn(edit Texts) fails E) {
   claim never uses files except [io.update]
+  claim io.update.calls.size == 1
 
   io.update(path, saved => {
     // A file that doesn't read as a book is never written over.
