@@ -44,6 +44,18 @@ test "the look-alike of Đ is suggested and counted as đ" {
   expect suggested("duong", ["\u{d0}ường", "đường, Đường"]) == ["3 đường 0:1"]
 }
 
+// Text from the old TCVN3 encoding often has a soft hyphen after ư.
+test "an invisible character doesn't cut a syllable in two" {
+  text = "Pha nư\u{ad}ớc mắm"
+  expect excerpts(each("nuoc mam", "nước mắm"), text) == ["Pha [nư\u{ad}ớc mắm]"]
+  expect suggested("nu", [text]).is_empty()
+}
+
+test "spellings that only differ by invisible characters are counted as one" {
+  texts = ["cá kho", "cá \u{200b}\u{200b}kho", "cá\u{200e} kho"]
+  expect suggested("ca kho", texts) == ["3 cá kho 0:1"]
+}
+
 test "a suggestion keeps every mark that was typed, and adds one" {
   texts = ["cá kho; cá khô; cà khô; ca khô"]
   expect suggested("cá kho", texts) == ["1 cá khô 0:1"]
