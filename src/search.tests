@@ -1,3 +1,4 @@
+import unicode
 import ./packing
 
 fn excerpts(typed: Str, text: Str) -> List<Text> {
@@ -64,4 +65,44 @@ test "a suggestion keeps every mark that was typed, and adds one" {
 
 test "syllables that were never seen together aren't suggested" {
   expect suggested("ca kho", ["cá rô, tôm khô, ca kho", "cá", "khô", "cá\n\nkhô"]).is_empty()
+}
+
+// Unicode's own list of the characters that show as nothing, as the two ends of each run.
+fn invisible_runs() -> List<Int> {
+  unicode.property_ranges("Default_Ignorable_Code_Point") else panic("Unicode has this property")
+}
+
+// Puts an invisible character into the text for each of these numbers, which choose what and where.
+fn with_invisibles(text: Str, choices: [(u8, u8, u8)]) -> Text {
+  runs = invisible_runs()
+  var chars = text.char_list()
+  for (place, run, offset) in choices {
+    first = 2 * (run % (runs.size / 2))
+    code = min(runs[first] + offset, runs[first + 1])
+    chars.insert(place % (chars.size + 1), Char.of(u32(code)) else panic("it's a character"))
+  }
+
+  chars.map(c => "{c}").join("")
+}
+
+// What a search tells the user, apart from the excerpts.
+fn outcome(typed: Str, text: Str) -> (List<Int>, List<Int>, List<Text>) {
+  found = find(packing.pack(Map.of_pairs([("a", "{text}")])), phrase.parse(typed), 100)
+  (
+    found.sure.shown.map(passage => passage.place.line),
+    found.unmarked.shown.map(passage => passage.place.line),
+    suggested(typed, [text]),
+  )
+}
+
+test "no invisible character, in a recipe or a phrase, changes what's found or suggested" (
+  in_text: List<(u8, u8, u8)>,
+  in_phrase: List<(u8, u8, u8)>,
+) {
+  text = "Cá kho, ca\u{300} kho\u{302}\nca kho 25phút\n\nkho cá\nkho, cá kho"
+  for typed in ["ca kho", "ca\u{301} kho", "25 phut", "ca"] {
+    expected = outcome(typed, text)
+    expect not expected.0.is_empty()
+    expect outcome(with_invisibles(typed, in_phrase), with_invisibles(text, in_text)) == expected
+  }
 }
