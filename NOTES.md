@@ -14,6 +14,7 @@
 
 ## Other rules
 - A search matches whole syllables, whatever their capitals or Unicode form. Digits are a syllable of their own, so `muong` finds `2muỗng`.
+- Invisible characters, such as a soft hyphen or a zero-width space, count for nothing in a search, and are left out of a suggestion. A book that an earlier build saved still breaks its syllables at them until the next `add` or `remove`, even an `add` of the same text.
 - The bar of `đ` is a mark, so `dau` finds `đầu`, and `đầu` doesn't find `dầu`. The look-alike `Ð` counts as `Đ`, and is suggested as `đ`. Other languages' marks, as in `crème`, work like Vietnamese ones.
 - The same tone twice in one run of vowels counts as one, so `hòa` and `hòà` find each other, and neither is suggested for the other.
 - Punctuation is ignored in a search. A phrase may wrap onto the next line, but not cross a line that has no syllables, or run into another recipe.

@@ -301,6 +301,20 @@ test "a book from the first build has each of its lines found as a new book does
   })
 }
 
+// A build that ended a syllable at an invisible character saved this. Never save it again either.
+const cut_book: [u8] = embed "../test/old_book/cut-syllables.book"
+
+test "a book whose syllables were cut is mended by adding a recipe again" with scenarios {
+  scenarios.run(main, autostart: false, () => {
+    text = "Pha nư\u{ad}ớc mắm\n"
+    write_file("recipes.book", cut_book)
+    expect run_command("show sauce").stdout == text
+    expect run_command("add - --name sauce", input: text).exit_code == 0
+    expect run_command("find nước mắm").stdout
+      == "1 passage found:\n  sauce:1: Pha [nư\u{ad}ớc mắm]\n"
+  })
+}
+
 table Concurrent | arguments: Str {
   add            | "add message.txt"
   replace        | "add message.txt --replace --name phở"

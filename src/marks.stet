@@ -21,6 +21,7 @@ pub data Syllable { bare: Text, marks: List<Mark> }
 pub fn read(syllable: Str) -> Syllable {
   var bare = "", marks = List<Mark>(), letter = -1, cluster = -1, was_vowel = false
   for c in unicode.nfd(syllable).chars {
+    if syllables.is_invisible(c) { continue }
     if syllables.is_mark(c) {
       marks.push(Mark { sign: c, letter, cluster })
       continue

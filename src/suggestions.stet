@@ -4,6 +4,7 @@ import unicode
 import ./book { Recipe }
 import ./excerpt
 import ./phrase { Match }
+import ./syllables
 
 pub data Suggestion { spelling: Text, count: Int, recipe: Text, line: Int }
 
@@ -38,7 +39,7 @@ fn Tally.add(edit self, text: Str, sightings: Sightings) {
 }
 
 // Returns the spellings from the commonest down, and in the order they were seen where they tie.
-// Those that differ only in capitals, spacing or Unicode form count as one.
+// Those that differ only in capitals, spacing, invisible characters or Unicode form count as one.
 pub fn Tally.ranked(self) -> List<Suggestion> {
   var tidied = Tally {}
   for written, sightings in @seen { tidied.add(tidy(written), sightings) }
@@ -53,5 +54,10 @@ pub fn Tally.ranked(self) -> List<Suggestion> {
 
 // The capital of the Icelandic ð is often typed for Đ, and would look wrong in lower case.
 fn tidy(written: Str) -> Text {
-  unicode.nfc(unicode.lower(excerpt.on_one_line(written).replace("\u{d0}", "Đ")))
+  var visible = ""
+  for c in written.chars {
+    if not syllables.is_invisible(c) { visible.push_char(c) }
+  }
+
+  unicode.nfc(unicode.lower(excerpt.on_one_line(visible).replace("\u{d0}", "Đ")))
 }

@@ -2,10 +2,11 @@
 //
 // A syllable is a run of letters with their marks, or a run of digits, so "2muỗng" has two. A gap
 // is whatever lies between, and may be empty. A text is a gap, and then any number of syllables
-// that each have a gap after them.
+// that each have a gap after them. An invisible character, such as a soft hyphen, goes with what
+// comes before it, so it never ends a syllable or starts one.
 import unicode
 
-type Kind = letter | digit | mark | other
+type Kind = letter | digit | mark | invisible | other
 
 // A syllable and the gap that follows it.
 pub data Piece { syllable: Str, gap: Str }
@@ -57,6 +58,8 @@ pub fn reads_back(text: Str) -> Bool {
 // Whether c is a visible mark that's written as a character of its own, after its letter.
 pub fn is_mark(c: Char) -> Bool { kind_of(c) is :mark }
 
+pub fn is_invisible(c: Char) -> Bool { kind_of(c) is :invisible }
+
 fn syllable_end(text: Str) -> Size {
   if kind_at(text, 0).0 is :digit { return run_end(text, 0, kind => kind is :digit) }
   run_end(text, 0, kind => kind is :letter | :mark)
@@ -68,7 +71,7 @@ inline fn run_end(text: Str, start: Size, belongs: fn(Kind) -> Bool) -> Size {
   var at = start
   while at < text.size {
     (kind, size) = kind_at(text, at)
-    if not belongs(kind) { break }
+    if not (belongs(kind) or kind is :invisible) { break }
     at += size
   }
 
@@ -88,13 +91,14 @@ inline fn kind_at(text: Str, at: Size) -> (Kind, Size) {
 }
 
 fn kind_of(c: Char) -> Kind {
+  // Unicode counts the emoji ℹ as a letter.
+  if c == '\u{2139}' { return :other }
   match unicode.category(c) {
-    :uppercase_letter | :lowercase_letter | :titlecase_letter | :modifier_letter | :other_letter =>
-      :letter
+    :uppercase_letter | :lowercase_letter | :titlecase_letter | :modifier_letter => :letter
     :decimal_number | :letter_number | :other_number => :digit
-    // Unicode counts some invisible characters as marks, such as the one that colors an emoji.
-    :nonspacing_mark | :spacing_mark | :enclosing_mark if not unicode.is_default_ignorable(c) =>
-      :mark
+    _ if unicode.is_default_ignorable(c) => :invisible
+    :other_letter => :letter
+    :nonspacing_mark | :spacing_mark | :enclosing_mark => :mark
     else => :other
   }
 }
