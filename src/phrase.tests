@@ -29,6 +29,11 @@ test "a phrase that can't be looked for is refused" {
   expect parse(each("\u{301}pho", "pho \u{301}", "2\u{301}")) fails :stray_mark
 }
 
+test "a step that's numbered with a keycap emoji is found by pasting it" {
+  step = "1\u{fe0f}\u{20e3} Ướp cá"
+  expect matches(step, step) == [Match { start: 0, end: 3, line: 1, fit: :same }]
+}
+
 // The model knows a syllable only by these columns. `marks` is in the Telex way of typing them.
 table Word       | text: Str          | bare: Str | marks: Str {
   bo             | "bo"               | "bo"      | ""
