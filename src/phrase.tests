@@ -1,3 +1,4 @@
+import unicode
 import ./packing
 import ./search { Place }
 
@@ -32,6 +33,17 @@ test "a phrase that can't be looked for is refused" {
 test "a step that's numbered with a keycap emoji is found by pasting it" {
   step = "1\u{fe0f}\u{20e3} Ướp cá"
   expect matches(step, step) == [Match { start: 0, end: 3, line: 1, fit: :same }]
+}
+
+test "no emoji, or part of one, is taken for a letter or a mark" {
+  runs = unicode.property_ranges(each("Emoji", "Emoji_Component"))
+    else panic("Unicode has these properties")
+  for run in runs.chunks(2) {
+    for code in run[0]..=run[1] {
+      c = Char.of(u32(code)) else panic("it's a character")
+      if not c.is_digit() { expect parse("{c}Ướp{c} {c} 2{c} cá") == parse("Ướp 2 cá") }
+    }
+  }
 }
 
 // The model knows a syllable only by these columns. `marks` is in the Telex way of typing them.
