@@ -17,7 +17,7 @@
 - Invisible characters, such as a soft hyphen or a zero-width space, count for nothing in a search, and are left out of a suggestion. A book that an earlier build saved still breaks its syllables at them until the next `add` or `remove`, even an `add` of the same text.
 - The bar of `đ` is a mark, so `dau` finds `đầu`, and `đầu` doesn't find `dầu`. The look-alike `Ð` counts as `Đ`, and is suggested as `đ`. Other languages' marks, as in `crème`, work like Vietnamese ones.
 - The same tone twice in one run of vowels counts as one, so `hòa` and `hòà` find each other, and neither is suggested for the other.
-- Punctuation is ignored in a search. A phrase may wrap onto the next line, but not cross a line that has no syllables, or run into another recipe.
+- Punctuation and emoji are ignored in a search. A phrase may wrap onto the next line, but not cross a line that has no syllables, or run into another recipe.
 - Matches may overlap, and each is a passage. It shows up to eight syllables on each side, from the same line.
 - Passages come in order of recipe name and then position. Only a line feed ends a line.
 - A suggestion has every mark that was typed and at least one more. It's the passage's own text with its punctuation, in lower case, and with a line break shown as a space. The commonest comes first, with its first passage.

@@ -91,8 +91,8 @@ inline fn kind_at(text: Str, at: Size) -> (Kind, Size) {
 }
 
 fn kind_of(c: Char) -> Kind {
-  // Unicode counts the emoji ℹ as a letter.
-  if c == '\u{2139}' { return :other }
+  // Unicode counts the emoji ℹ as a letter, and the frame of a keycap emoji as a mark.
+  if c is '\u{2139}' | '\u{20e3}' { return :other }
   match unicode.category(c) {
     :uppercase_letter | :lowercase_letter | :titlecase_letter | :modifier_letter => :letter
     :decimal_number | :letter_number | :other_number => :digit
