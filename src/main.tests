@@ -244,6 +244,14 @@ test "what can't be added is refused" with scenarios {
   })
 }
 
+test "a name that would pass for another, or for none, is refused" with scenarios {
+  with_tool(() => {
+    name = each("phở\u{200b}", "ph\u{ad}ở", "\u{200b}", "phở ")
+    expect run_command("add message.txt --name '{name}'")
+      == refused("message.txt needs a --name that's one line of visible text")
+  })
+}
+
 test "a missing, wrong or damaged book is reported and left alone" with scenarios {
   with_tool(() => {
     expect run_command("-b other list")
