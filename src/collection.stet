@@ -103,6 +103,25 @@ test name_from {
   "a\nb"                 => none
 }
 
+test "nothing that can't be seen gets into a name, wherever it's put" {
+  runs = unicode.property_ranges(each("Default_Ignorable_Code_Point", "White_Space"))
+    else panic("Unicode has these properties")
+  for run in runs.chunks(2) {
+    for code in run[0]..=run[1] {
+      c = Char.of(u32(code)) else panic("it's a character")
+      for name in ["{c}", "{c}phở bò", "phở bò{c}"] { expect name_from(name) is none }
+      for name in ["ph{c}ở bò", "phở{c}bò", "phở {c}bò"] {
+        expect (name_from(name) is none) == (c != ' ')
+      }
+    }
+  }
+}
+
+test "a name may have emoji, which are joined and colored by invisible characters" {
+  name = each("❤\u{fe0f} phở", "phở 👩\u{200d}🍳", "1\u{fe0f}\u{20e3} phở")
+  expect name_from(name) == name
+}
+
 test from_line {
   "", 1           => ""
   "a\r\n\r\nb", 2 => "\r\nb"
