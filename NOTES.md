@@ -24,4 +24,4 @@
 - A phrase is refused if it has no letters or digits, has a mark with no letter, or isn't UTF-8.
 - A recipe that isn't UTF-8 is refused, since it couldn't be searched. If one file of an `add` is refused, none is added.
 - Adding the same text under the same name again succeeds, and changes nothing.
-- A recipe's name is its file's without the extension, and has to be one line of visible text. `show` accepts a name with fewer marks or other capitals if only one recipe fits. `remove` needs the exact name.
+- A recipe's name is its file's without the extension, and has to be one line of visible text, with only plain spaces and none at either end. `show` accepts a name with fewer marks or other capitals if only one recipe fits. `remove` needs the exact name.

@@ -9,8 +9,19 @@ pub data NameTaken { name: Text }
 // Returns none for a name that couldn't be shown on one line and typed back. Some systems keep a
 // file name's marks as separate characters, so names are put in the composed form that's typed.
 pub fn name_from(given: Str) -> Text? {
-  if unicode.trim(given).is_empty() or printf.replace_control_chars(given) != given { return none }
+  if given.is_empty() or given.trim() != given { return none }
+  if printf.replace_control_chars(given) != given { return none }
+  if unicode.graphemes(given).any(grapheme => hides_something(grapheme)) { return none }
   unicode.nfc(given)
+}
+
+// Whether this would pass for a plain space, a plain letter or nothing. An emoji may have invisible
+// parts, which change how it looks.
+fn hides_something(grapheme: Str) -> Bool {
+  chars = grapheme.char_list()
+  if chars[0].is_space() { return grapheme != " " }
+  unicode.is_default_ignorable(chars[0])
+    or (unicode.is_letter(chars[0]) and chars.any(c => unicode.is_default_ignorable(c)))
 }
 
 // Returns a file's name without its folder or its extension.

@@ -2,6 +2,7 @@
 import cli
 import io
 import system
+import unicode
 import ./book { Book, Texts }
 import ./book_file
 import ./collection
@@ -153,8 +154,7 @@ fn find(book: Book, words: Words, options: Find) {
 }
 
 fn show(book: Book, given: Str, options: Show) {
-  typed = collection.name_from(given) else fail no_such_recipe(given)
-  names = collection.names_meant(typed, book.recipes.keys())
+  names = collection.names_meant(unicode.nfc(given), book.recipes.keys())
   name = names.first() else fail no_such_recipe(given)
   if names.size > 1 {
     fail Refused { message: "{given} could be {names.join(" or ")}" }
@@ -167,7 +167,7 @@ fn show(book: Book, given: Str, options: Show) {
 }
 
 fn remove(path: Path, given: Str) {
-  name = collection.name_from(given) else fail no_such_recipe(given)
+  name = unicode.nfc(given)
   change_book(path, (edit texts) => {
     if not collection.remove(edit texts, name) { fail no_such_recipe(given) }
   })

@@ -252,6 +252,15 @@ test "a name that would pass for another, or for none, is refused" with scenario
   })
 }
 
+test "a recipe that an earlier build gave such a name can be opened and removed" with scenarios {
+  with_tool(() => {
+    write_file("recipes.book", book_file.encode(Map.of_pairs([("phở\u{200b}", "{pho}")])))
+    expect run_command(each("show phở", "show 'phở\u{200b}'")).stdout == pho
+    expect run_command("remove 'pho\u{31b}\u{309}\u{200b}'").exit_code == 0
+    expect run_command("list") == CommandResult {}
+  })
+}
+
 test "a missing, wrong or damaged book is reported and left alone" with scenarios {
   with_tool(() => {
     expect run_command("-b other list")
