@@ -66,7 +66,7 @@ The proofs cover calls that finish, so they don't rule out a panic or running ou
 **Proved of storing recipes:**
 - Three steps of packing each read back, whatever they're given: splitting a text into syllables, the code for bare forms, and the Huffman code down to its bytes.
 - The step behind `show --line N` gives all of a text from the start of that line on.
-- The steps that add and remove a recipe leave every other recipe's text alone, and adding never writes over a different text without being told to.
+- The book that `add` or `remove` saves has that change, and every other recipe just as the old file had it. Adding never writes over a different text without being told to. Reading your files and options into a change is only tested, and so is that a fair change goes through.
 - Only one function writes to a file. It only saves a book that has passed the checks below, and never over a file whose checksum is wrong.
 
 **Checked on every change,** before the new book is saved: it's unpacked and each recipe is compared byte for byte with its text, and its word list has to have each spelling under its own bare form, and no form twice. **Checked on every run:** the book's checksum.

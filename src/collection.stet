@@ -5,6 +5,7 @@ import ./book { Texts }
 import ./marks
 
 pub data NameTaken { name: Text }
+pub data NoSuchName { name: Text }
 
 // Returns none for a name that couldn't be shown on one line and typed back. Some systems keep a
 // file name's marks as separate characters, so names are put in the composed form that's typed.
@@ -77,7 +78,31 @@ spec fn line_starts_at(text: [u8], line: Int, at: Int) -> Bool {
   0 <= at <= text.size and line_at(text, at) == line and (at == 0 or text[at - 1] == '\n')
 }
 
-pub fn add(edit texts: Texts, name: Str, text: Str, replaces: Bool) {
+pub type Change = add(added: Texts, replaces: Bool) | remove(name: Text)
+
+// Whether the change takes the recipes from `was` to `now`, and does nothing else.
+pub spec fn Change.leads(self, was: Texts, now: Texts) -> Bool {
+  match self {
+    :add(added, replaces) => every name: Text {
+      now.get(name) == (if added.has(name) { added.get(name) } else { was.get(name) })
+        and (replaces or not was.has(name) or now.get(name) == was.get(name))
+    }
+    :remove(gone) => every name: Text {
+      if name == gone { not now.has(name) } else { now.get(name) == was.get(name) }
+    }
+  }
+}
+
+pub fn Change.apply(self, edit texts: Texts) {
+  claim if succeeds { @leads(old texts, texts) }
+
+  match self {
+    :add(added, replaces) => for name, text in added { add(edit texts, name, text, replaces) }
+    :remove(name) => if not remove(edit texts, name) { fail NoSuchName { name } }
+  }
+}
+
+fn add(edit texts: Texts, name: Str, text: Str, replaces: Bool) {
   // It's refused exactly when it would write over a different text without being told to.
   claim fails == (not replaces and (old texts).has(name) and (old texts)[name] != text)
   claim if succeeds { texts.has(name) and texts[name] == text } else { texts == old texts }
@@ -90,7 +115,7 @@ pub fn add(edit texts: Texts, name: Str, text: Str, replaces: Bool) {
 }
 
 // Returns false if there's no such recipe.
-pub fn remove(edit texts: Texts, name: Str) -> Bool {
+fn remove(edit texts: Texts, name: Str) -> Bool {
   claim result == (old texts).has(name) and not texts.has(name)
   claim every other: Text {
     if other != name { texts.get(other) == (old texts).get(other) }

@@ -66,6 +66,7 @@ fn main() -> u8 {
       io.Error(error) => error.unquoted()
       book_file.NotABook(_) => "{path.display()} isn't a recipe book"
       book.Damaged(_) => "{path.display()} is damaged, and has been left as it is"
+      collection.NoSuchName(missing) => "there's no recipe named {missing.name}"
       collection.NameTaken(taken) =>
         "there's already a recipe named {taken.name}. Use --replace, or give this one a --name"
     }
@@ -99,7 +100,7 @@ fn read_book_file(path: Path) -> List<u8> {
 }
 
 // Every change goes through here. Runs take turns, and the file is replaced whole or not at all.
-fn change_book<E>(path: Path, change: pure fn(edit Texts) fails E) {
+fn change_book(path: Path, change: collection.Change) {
   claim never uses files except [io.update]
   claim io.update.calls.size == 1
 
@@ -110,10 +111,23 @@ fn change_book<E>(path: Path, change: pure fn(edit Texts) fails E) {
     // What's saved has passed the check before a save.
     claim if succeeds { last book_file.encode returned checked and result == checked }
 
-    var texts = if saved is some(file) { book_file.decode(file).texts() } else { Texts() }
-    change(edit texts)
+    // The file that's saved has this change, and every other recipe as the old file had it.
+    claim if succeeds {
+      texts_in(saved) returns was and texts_in(result) returns now and change.leads(was, now)
+    }
+
+    var texts = texts_in(saved)
+    change.apply(edit texts)
     book_file.encode(texts)
   })
+}
+
+fn texts_in(saved: [u8]?) -> Texts {
+  claim if succeeds and saved is some(file) {
+    book_file.decode(file) returns book and book.texts() returns texts and result == texts
+  }
+
+  if saved is some(file) { book_file.decode(file).texts() } else { Texts() }
 }
 
 fn add(path: Path, files: Files, options: Add) {
@@ -128,10 +142,7 @@ fn add(path: Path, files: Files, options: Add) {
       else fail Refused { message: "{file.text()} isn't UTF-8 text. Save it as UTF-8 first" }
   }
 
-  change_book(path, (edit texts) => {
-    for name, text in added { collection.add(edit texts, name, text, options.replace) }
-  })
-
+  change_book(path, :add(added, options.replace))
   for name, _ in added { Console.print("added {name}") }
 }
 
@@ -155,7 +166,7 @@ fn find(book: Book, words: Words, options: Find) {
 
 fn show(book: Book, given: Str, options: Show) {
   names = collection.names_meant(unicode.nfc(given), book.recipes.keys())
-  name = names.first() else fail no_such_recipe(given)
+  name = names.first() else fail collection.NoSuchName { name: given }
   if names.size > 1 {
     fail Refused { message: "{given} could be {names.join(" or ")}" }
   }
@@ -168,11 +179,6 @@ fn show(book: Book, given: Str, options: Show) {
 
 fn remove(path: Path, given: Str) {
   name = unicode.nfc(given)
-  change_book(path, (edit texts) => {
-    if not collection.remove(edit texts, name) { fail no_such_recipe(given) }
-  })
-
+  change_book(path, :remove(name))
   Console.print("removed {name}")
 }
-
-fn no_such_recipe(name: Str) -> Refused { Refused { message: "there's no recipe named {name}" } }
