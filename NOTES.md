@@ -2,6 +2,11 @@
 
 ## Open questions about the spec
 - **Should a marked search find a message that has no marks?** The spec only forbids matching a mark to a *different* mark, and the messages are part of the collection, so `phở` finds `pho`. But `mè` (sesame) then finds `me` (tamarind) too, so such passages are listed apart, after the sure ones, and never give a suggestion. The whole phrase has to be bare: `cá khô` doesn't find `cá kho`, and so `nước mắm` doesn't find a half-marked `nuoc mắm` either, though `nuoc mam` does.
+- **Should a half-marked passage be listed too?** `nước mắm` misses `nuoc mắm` and `nươc măm`, and `đường` misses `đuong`, with no hint that they're there. No mark in those differs from a typed one, so they could be listed apart as well, but `cá khô` would then list `cá kho`.
+- **Should `add --replace` accept an empty text?** It does, and there's no undo. So in `recipes show pho | sed … | recipes add - --name pho --replace`, a mistake earlier in the pipe empties the recipe. It could refuse an empty text, or keep the last version.
+- **Is an accent that's typed beside its letter a mark?** ``me` `` and `ca´` are read as a bare syllable and punctuation, so they also find `mẹ` and `cà`. They could be refused, but then so would a pasted `ngon^^` or `ngon~`. Telex and VNI, as in `mef` and `me2`, aren't understood either.
+- **Should look-alikes other than `Ð` be found?** `pho bo` misses a title in fancy letters such as `𝐏𝐡𝐨̛̉ 𝐛𝐨̀`, and `180°C` misses `180ºC`, whose `º` is a letter. Treating them as plain would change the forms in saved books.
+- **Should a search pack an older book again?** A book's syllables and word list follow the build that last changed it, and a search trusts them. So one from an earlier build still breaks its syllables at invisible characters, until the next `add` or `remove`, even an `add` of the same text. A search could notice that and pack it in memory, if the file recorded which rules it follows.
 - **Is `hoà` the same as `hòa`?** Both ways of placing the tone are in use, so each finds the other. As suggestions they're counted apart.
 
 ## What must always hold
@@ -14,13 +19,13 @@
 
 ## Other rules
 - A search matches whole syllables, whatever their capitals or Unicode form. Digits are a syllable of their own, so `muong` finds `2muỗng`.
-- Invisible characters, such as a soft hyphen or a zero-width space, count for nothing in a search, and are left out of a suggestion. A book that an earlier build saved still breaks its syllables at them until the next `add` or `remove`, even an `add` of the same text.
+- Invisible characters, such as a soft hyphen or a zero-width space, count for nothing in a search, and are left out of a suggestion.
 - The bar of `đ` is a mark, so `dau` finds `đầu`, and `đầu` doesn't find `dầu`. The look-alike `Ð` counts as `Đ`, and is suggested as `đ`. Other languages' marks, as in `crème`, work like Vietnamese ones.
 - The same tone twice in one run of vowels counts as one, so `hòa` and `hòà` find each other, and neither is suggested for the other.
 - Punctuation and emoji are ignored in a search. A phrase may wrap onto the next line, but not cross a line that has no syllables, or run into another recipe.
 - Matches may overlap, and each is a passage. It shows up to eight syllables on each side, from the same line.
 - Passages come in order of recipe name and then position. Only a line feed ends a line.
-- A suggestion has every mark that was typed and at least one more. It's the passage's own text with its punctuation, in lower case, and with a line break shown as a space. The commonest comes first, with its first passage.
+- A suggestion has every mark that was typed and at least one more. It's the passage's own visible text with its punctuation, in lower case, and with a line break shown as a space. The commonest comes first, with its first passage.
 - A phrase is refused if it has no letters or digits, has a mark with no letter, or isn't UTF-8.
 - A recipe that isn't UTF-8 is refused, since it couldn't be searched. If one file of an `add` is refused, none is added.
 - Adding the same text under the same name again succeeds, and changes nothing.

@@ -69,10 +69,11 @@ The proofs cover calls that finish, so they don't rule out a panic or running ou
 - The book that `add` or `remove` saves has that change, and every other recipe just as the old file had it. Adding never writes over a different text without being told to. Reading your files and options into a change is only tested, and so is that a fair change goes through.
 - Only one function writes to a file. It only saves a book that has passed the checks below, and never over a file whose checksum is wrong.
 
-**Checked on every change,** before the new book is saved: it's unpacked and each recipe is compared byte for byte with its text, and its word list has to have each spelling under its own bare form, and no form twice. **Checked on every run:** the book's checksum.
+**Checked on every change,** before the new book is saved: it's unpacked and each recipe is compared byte for byte with its text, and its word list has to have each spelling under its own bare form, and no form twice. **Checked on every run:** the book's checksum, but not its word list, so a book from another build may hide a passage until it's next changed.
 
 **Only tested:**
-- Taking a phrase and its syllables apart, and which marks are tones. Every Vietnamese vowel is tried against every other, and each tone on each vowel of a run.
+- Taking a phrase and its syllables apart, and which marks are tones. Every Vietnamese vowel is tried against every other, and each tone on each vowel of a run. Emoji and invisible characters are tried in and around syllables.
+- Which names are accepted, and which recipe a name opens.
 - Gathering the matches of all the recipes, counting the suggestions, and printing them. They're compared with plain models, on forms of up to three bytes. One model is in Python, and searches 2,000 recipes for about 150 phrases, each with and without its marks.
 - That each place that `find` prints opens by `show NAME --line N`, with its passage or spelling on the first line.
 - The word lists and the file that join those three steps, so that packing as a whole works for any text, and that `show` prints what was stored.
