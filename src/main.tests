@@ -199,6 +199,29 @@ test "a recipe is only written over on request" with scenarios {
   })
 }
 
+fn refused_as_empty(name: Str) -> CommandResult {
+  refused(
+    "there's already a recipe named {name}, and even --replace won't swap it for an empty text"
+  )
+}
+
+test "a pipe whose writer failed doesn't empty a recipe" with scenarios {
+  with_tool(() => {
+    expect run_command("add - --name phở --replace", input: each("", " \n"))
+      == refused_as_empty("phở")
+    expect run_command("show phở") == CommandResult { stdout: pho }
+  })
+}
+
+test "a file with no words doesn't empty a recipe, and nothing is added with it" with scenarios {
+  with_tool(() => {
+    write_file("phở.md", "\u{feff}- …\r\n")
+    files = each("message.txt phở.md", "phở.md message.txt")
+    expect run_command("add {files} {each("--replace", "")}") == refused_as_empty("phở")
+    expect run_command("list").stdout == "phở\n" and run_command("show phở").stdout == pho
+  })
+}
+
 test "removing a recipe leaves the others" with scenarios {
   with_tool(() => {
     expect run_command("add message.txt").exit_code == 0
