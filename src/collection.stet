@@ -3,6 +3,7 @@ import printf
 import unicode
 import ./book { Texts }
 import ./marks
+import ./syllables
 
 pub data NameTaken { name: Text }
 pub data NoSuchName { name: Text }
@@ -93,8 +94,18 @@ pub spec fn Change.leads(self, was: Texts, now: Texts) -> Bool {
   }
 }
 
+// No recipe that had words is left with none. One that's been removed isn't left at all.
+pub spec fn keeps_words(was: Texts, now: Texts) -> Bool {
+  every name: Text {
+    if was.get(name) is some(before) and now.get(name) is some(after) {
+      syllables.any_in(after) or not syllables.any_in(before)
+    }
+  }
+}
+
 pub fn Change.apply(self, edit texts: Texts) {
   claim if succeeds { @leads(old texts, texts) }
+  claim if succeeds { keeps_words(old texts, texts) }
 
   match self {
     :add(added, replaces) => for name, text in added { add(edit texts, name, text, replaces) }

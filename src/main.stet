@@ -116,6 +116,13 @@ fn change_book(path: Path, change: collection.Change) {
       texts_in(saved) returns was and texts_in(result) returns now and change.leads(was, now)
     }
 
+    // Whatever the change is, a recipe that has words is never replaced by a text that has none.
+    claim if succeeds {
+      texts_in(saved) returns was
+        and texts_in(result) returns now
+        and collection.keeps_words(was, now)
+    }
+
     var texts = texts_in(saved)
     change.apply(edit texts)
     book_file.encode(texts)

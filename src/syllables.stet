@@ -55,6 +55,8 @@ pub fn reads_back(text: Str) -> Bool {
   joined == text
 }
 
+pub fn any_in(text: Str) -> Bool { gap_end(text, 0) < text.size }
+
 // Whether c is a visible mark that's written as a character of its own, after its letter.
 pub fn is_mark(c: Char) -> Bool { kind_of(c) is :mark }
 

@@ -27,3 +27,13 @@ test "the pieces of any text join up to make it again" (text: Text) {
 
   expect joined == text
 }
+
+// Unicode's categories say what a letter or a digit is, apart from the emoji ℹ and the blank
+// letters.
+test "a text has a syllable just if it has a visible letter or digit" (drawn: Text) {
+  text = each("", " \r\n", "\u{feff}- … 🍜\u{301}\u{3164}") + drawn
+  expect any_in(text) == text.chars.any(c => {
+    unicode.is_letter(c) and c != 'ℹ' and not unicode.is_default_ignorable(c)
+      or unicode.category(c) is :decimal_number | :letter_number | :other_number
+  })
+}
