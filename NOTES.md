@@ -3,7 +3,6 @@
 ## Open questions about the spec
 - **Should a marked search find a message that has no marks?** The spec only forbids matching a mark to a *different* mark, and the messages are part of the collection, so `phở` finds `pho`. But `mè` (sesame) then finds `me` (tamarind) too, so such passages are listed apart, after the sure ones, and never give a suggestion. The whole phrase has to be bare: `cá khô` doesn't find `cá kho`, and so `nước mắm` doesn't find a half-marked `nuoc mắm` either, though `nuoc mam` does.
 - **Should a half-marked passage be listed too?** `nước mắm` misses `nuoc mắm` and `nươc măm`, and `đường` misses `đuong`, with no hint that they're there. No mark in those differs from a typed one, so they could be listed apart as well, but `cá khô` would then list `cá kho`.
-- **Should `add --replace` accept an empty text?** It does, and there's no undo. So in `recipes show pho | sed … | recipes add - --name pho --replace`, a mistake earlier in the pipe empties the recipe. It could refuse an empty text, or keep the last version.
 - **Is an accent that's typed beside its letter a mark?** ``me` `` and `ca´` are read as a bare syllable and punctuation, so they also find `mẹ` and `cà`. They could be refused, but then so would a pasted `ngon^^` or `ngon~`. Telex and VNI, as in `mef` and `me2`, aren't understood either.
 - **Should look-alikes other than `Ð` be found?** `pho bo` misses a title in fancy letters such as `𝐏𝐡𝐨̛̉ 𝐛𝐨̀`, and `180°C` misses `180ºC`, whose `º` is a letter. Treating them as plain would change the forms in saved books.
 - **Should a search pack an older book again?** A book's syllables and word list follow the build that last changed it, and a search trusts them. So one from an earlier build still breaks its syllables at invisible characters, until the next `add` or `remove`, even an `add` of the same text. A search could notice that and pack it in memory, if the file recorded which rules it follows.
@@ -16,6 +15,7 @@
 4. A suggested spelling comes from a real passage that I can open, and its count is right.
 5. Adding or removing one recipe never loses or changes another, even after a crash or beside a second run.
 6. If the book is damaged I'm told so. It's never shown as if it were right, or written over.
+7. A recipe that has words is never replaced by a text that has none.
 
 ## Other rules
 - A search matches whole syllables, whatever their capitals or Unicode form. Digits are a syllable of their own, so `muong` finds `2muỗng`.
@@ -28,5 +28,6 @@
 - A suggestion has every mark that was typed and at least one more. It's the passage's own visible text with its punctuation, in lower case, and with a line break shown as a space. The commonest comes first, with its first passage.
 - A phrase is refused if it has no letters or digits, has a mark with no letter, or isn't UTF-8.
 - A recipe that isn't UTF-8 is refused, since it couldn't be searched. If one file of an `add` is refused, none is added.
+- A text that has no syllables may go under a new name, or replace another like it. Over a recipe that has one, it's refused as empty, with or without `--replace`. A digit is a syllable, and an emoji isn't.
 - Adding the same text under the same name again succeeds, and changes nothing.
 - A recipe's name is its file's without the extension, and has to be one line of visible text, with only plain spaces and none at either end. `show` accepts a name with fewer marks or other capitals if only one recipe fits. `remove` needs the exact name.

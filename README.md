@@ -44,6 +44,8 @@ Each mark that you remember narrows the search. Messages that have no marks are 
 
 The book is `recipes.book` in the current folder, or the file that `--book` names. The exit code is 1 if a search finds nothing, and 2 if a command is refused or fails.
 
+An empty text, or one with no letters or digits, never replaces a recipe that has words, so a pipe that gives nothing can't wipe one out. **Any other replacement has no undo,** even if the text was cut short.
+
 ## How it's stored
 Each syllable is the number of its bare form, such as `pho`, which takes one byte for the 240 commonest forms and two for the next 3,840. A search looks for those bytes without unpacking them. A second stream has a Huffman code that chooses among that form's spellings (`phở`, `Phở`, `phố`), and takes no bits if it has just one. A third has the spaces and punctuation. src/book.stet has the details.
 
@@ -66,7 +68,7 @@ The proofs cover calls that finish, so they don't rule out a panic or running ou
 **Proved of storing recipes:**
 - Three steps of packing each read back, whatever they're given: splitting a text into syllables, the code for bare forms, and the Huffman code down to its bytes.
 - The step behind `show --line N` gives all of a text from the start of that line on.
-- The book that `add` or `remove` saves has that change, and every other recipe just as the old file had it. Adding never writes over a different text without being told to. Reading your files and options into a change is only tested, and so is that a fair change goes through.
+- The book that `add` or `remove` saves has that change, and every other recipe just as the old file had it. Adding never writes over a different text without being told to, and a recipe that has a syllable is never replaced by a text that has none. Which characters make a syllable is only tested. Reading your files and options into a change is only tested, and so is that a fair change goes through.
 - Only one function writes to a file. It only saves a book that has passed the checks below, and never over a file whose checksum is wrong.
 
 **Checked on every change,** before the new book is saved: it's unpacked and each recipe is compared byte for byte with its text, and its word list has to have each spelling under its own bare form, and no form twice. **Checked on every run:** the book's checksum, but not its word list, so a book from another build may hide a passage until it's next changed.

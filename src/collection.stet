@@ -6,6 +6,7 @@ import ./marks
 import ./syllables
 
 pub data NameTaken { name: Text }
+pub data WouldEmpty { name: Text }
 pub data NoSuchName { name: Text }
 
 // Returns none for a name that couldn't be shown on one line and typed back. Some systems keep a
@@ -114,14 +115,23 @@ pub fn Change.apply(self, edit texts: Texts) {
 }
 
 fn add(edit texts: Texts, name: Str, text: Str, replaces: Bool) {
-  // It's refused exactly when it would write over a different text without being told to.
-  claim fails == (not replaces and (old texts).has(name) and (old texts)[name] != text)
+  // It's refused exactly when it would write over a different text without being told to, or put a
+  // text that has no syllables in place of one that has some.
+  claim fails
+    == ((old texts).get(name) is some(kept)
+      and ((not replaces and kept != text)
+        or (syllables.any_in(kept) and not syllables.any_in(text))))
   claim if succeeds { texts.has(name) and texts[name] == text } else { texts == old texts }
   claim every other: Text {
     if other != name { texts.get(other) == (old texts).get(other) }
   }
 
-  if not replaces and texts.get(name) is some(kept) and kept != text { fail NameTaken { name } }
+  if texts.get(name) is some(kept) {
+    // This comes first, so that nobody is advised to use --replace where it wouldn't work.
+    if syllables.any_in(kept) and not syllables.any_in(text) { fail WouldEmpty { name } }
+    if not replaces and kept != text { fail NameTaken { name } }
+  }
+
   texts[name] = text
 }
 

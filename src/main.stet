@@ -69,6 +69,8 @@ fn main() -> u8 {
       collection.NoSuchName(missing) => "there's no recipe named {missing.name}"
       collection.NameTaken(taken) =>
         "there's already a recipe named {taken.name}. Use --replace, or give this one a --name"
+      collection.WouldEmpty(kept) => "there's already a recipe named {kept.name}, "
+        + "and even --replace won't swap it for an empty text"
     }
 
     return io.report(2, "recipes: {system.unquoted_line(message)}")

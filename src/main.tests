@@ -222,6 +222,16 @@ test "a file with no words doesn't empty a recipe, and nothing is added with it"
   })
 }
 
+test "a text with no words may go under a new name, and be replaced by any other" with scenarios {
+  with_tool(() => {
+    expect run_command("add - --name x", input: each("", "...\n")).exit_code == 0
+    text = each("", " \n", "2", pho)
+    expect run_command("add - --name x --replace", input: text)
+      == CommandResult { stdout: "added x\n" }
+    expect run_command("show x") == CommandResult { stdout: text }
+  })
+}
+
 test "removing a recipe leaves the others" with scenarios {
   with_tool(() => {
     expect run_command("add message.txt").exit_code == 0
