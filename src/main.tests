@@ -172,6 +172,14 @@ test "a search that finds nothing, or can't be made, says so" with scenarios {
   })
 }
 
+test "an accent that's typed beside its letter doesn't find another accent" with scenarios {
+  with_tool(() => {
+    expect run_command("add - --name ca", input: "cà tím ngon\n").exit_code == 0
+    expect run_command("find ca´") == refused("the phrase has a mark that isn't on a letter")
+    expect run_command("find ngon^^~").stdout == "1 passage found:\n  ca:1: cà tím [ngon]\n"
+  })
+}
+
 test "a passage is opened by its line, and a recipe by its name with fewer marks" with scenarios {
   with_tool(() => {
     expect run_command("show pho --line 3").stdout == "Nêm nước mắm, rồi thái thịt bò.\r\n"
