@@ -30,6 +30,26 @@ test "a phrase that can't be looked for is refused" {
   expect parse(each("\u{301}pho", "pho \u{301}", "2\u{301}")) fails :stray_mark
 }
 
+const loose_accents = "\u{b4}\u{60}\u{2dc}\u{2d8}"
+
+test "a loose accent is refused wherever it's put in any phrase" (before: Text, after: Text) {
+  for accent in loose_accents.chars {
+    for start in ["", "ca", "cá 2", "ca\u{ad}", before] {
+      for end in ["", "n", " kho", after] { expect parse("{start}{accent}{end}") fails :stray_mark }
+    }
+  }
+}
+
+test "all other punctuation is ignored in a phrase, and all of it is in a recipe" {
+  for code in 0..0x3000 {
+    c = Char.of(u32(code)) else panic("it's a character")
+    if syllables.any_in("{c}") or syllables.is_mark(c) { continue }
+    text = "{c}cá{c} {c}kho{c}"
+    expect matches("cá kho", text).map(m => m.fit) == if c == '\n' { [] } else { [:same] }
+    if not loose_accents.contains("{c}") { expect parse(text) == parse("cá kho") }
+  }
+}
+
 test "a step that's numbered with a keycap emoji is found by pasting it" {
   step = "1\u{fe0f}\u{20e3} Ướp cá"
   expect matches(step, step) == [Match { start: 0, end: 3, line: 1, fit: :same }]
