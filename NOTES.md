@@ -3,7 +3,6 @@
 ## Open questions about the spec
 - **Should a marked search find a message that has no marks?** The spec only forbids matching a mark to a *different* mark, and the messages are part of the collection, so `phở` finds `pho`. But `mè` (sesame) then finds `me` (tamarind) too, so such passages are listed apart, after the sure ones, and never give a suggestion. The whole phrase has to be bare: `cá khô` doesn't find `cá kho`, and so `nước mắm` doesn't find a half-marked `nuoc mắm` either, though `nuoc mam` does.
 - **Should a half-marked passage be listed too?** `nước mắm` misses `nuoc mắm` and `nươc măm`, and `đường` misses `đuong`, with no hint that they're there. No mark in those differs from a typed one, so they could be listed apart as well, but `cá khô` would then list `cá kho`.
-- **Is an accent that's typed beside its letter a mark?** ``me` `` and `ca´` are read as a bare syllable and punctuation, so they also find `mẹ` and `cà`. They could be refused, but then so would a pasted `ngon^^` or `ngon~`. Telex and VNI, as in `mef` and `me2`, aren't understood either.
 - **Should look-alikes other than `Ð` be found?** `pho bo` misses a title in fancy letters such as `𝐏𝐡𝐨̛̉ 𝐛𝐨̀`, and `180°C` misses `180ºC`, whose `º` is a letter. Treating them as plain would change the forms in saved books.
 - **Should a search pack an older book again?** A book's syllables and word list follow the build that last changed it, and a search trusts them. So one from an earlier build still breaks its syllables at invisible characters, until the next `add` or `remove`, even an `add` of the same text. A search could notice that and pack it in memory, if the file recorded which rules it follows.
 - **Is `hoà` the same as `hòa`?** Both ways of placing the tone are in use, so each finds the other. As suggestions they're counted apart.

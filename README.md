@@ -44,6 +44,8 @@ Each mark that you remember narrows the search. Messages that have no marks are 
 
 The book is `recipes.book` in the current folder, or the file that `--book` names. The exit code is 1 if a search finds nothing, and 2 if a command is refused or fails.
 
+A phrase is refused if it has an accent that missed its letter: `´`, `` ` ``, `˜` or `˘`. In a recipe those are punctuation, as the plain `^` and `~` are everywhere.
+
 An empty text, or one with no letters or digits, never replaces a recipe that has words, so a pipe that gives nothing can't wipe one out. **Any other replacement has no undo,** even if the text was cut short.
 
 ## How it's stored
@@ -74,7 +76,7 @@ The proofs cover calls that finish, so they don't rule out a panic or running ou
 **Checked on every change,** before the new book is saved: it's unpacked and each recipe is compared byte for byte with its text, and its word list has to have each spelling under its own bare form, and no form twice. **Checked on every run:** the book's checksum, but not its word list, so a book from another build may hide a passage until it's next changed.
 
 **Only tested:**
-- Taking a phrase and its syllables apart, and which marks are tones. Every Vietnamese vowel is tried against every other, and each tone on each vowel of a run. Emoji and invisible characters are tried in and around syllables.
+- Taking a phrase and its syllables apart, and which marks are tones. Every Vietnamese vowel is tried against every other, and each tone on each vowel of a run. Emoji and invisible characters are tried in and around syllables, and loose accents anywhere in a phrase.
 - Which names are accepted, and which recipe a name opens.
 - Gathering the matches of all the recipes, counting the suggestions, and printing them. They're compared with plain models, on forms of up to three bytes. One model is in Python, and searches 2,000 recipes for about 150 phrases, each with and without its marks.
 - That each place that `find` prints opens by `show NAME --line N`, with its passage or spelling on the first line.

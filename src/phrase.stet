@@ -30,9 +30,13 @@ pub fn parse(phrase: Str) -> Typed {
 
 fn refuse_marks(gap: Str) {
   for c in gap.chars {
-    if syllables.is_mark(c) { fail BadPhrase.stray_mark }
+    if syllables.is_mark(c) or is_loose_accent(c) { fail BadPhrase.stray_mark }
   }
 }
+
+// A keyboard gives these when an accent misses its letter. The plain ^ and ~ aren't among them,
+// since messages often have "ngon^^" or "ngon~".
+fn is_loose_accent(c: Char) -> Bool { c is '´' | '`' | '˜' | '˘' }
 
 // A phrase in the terms of one book.
 pub type Phrase {
