@@ -51,6 +51,77 @@ test "a marked phrase finds the careful recipe first, and then the message" with
   })
 }
 
+fn with_half_marked_book(scene: fn()) {
+  scenarios.run(main, autostart: false, () => {
+    write_file(
+      "nua.txt",
+      """
+        kho ca voi nuoc mắm va đuong
+        thêm nươc măm cho vừa
+        nước mam ngon
+        nước mâm, nuốc mắm
+        cà tím, đậu hũ
+
+        """,
+    )
+    write_file("pho.txt", "Phở bò\nNêm nước mắm và đường.\nPhi hành với dầu.\n")
+    write_file("tin.txt", "dung cho nhieu nuoc mam\n")
+    expect run_command("add nua.txt pho.txt tin.txt")
+      == CommandResult { stdout: "added nua\nadded pho\nadded tin\n" }
+    scene()
+  })
+}
+
+test "half-marked passages are listed between the sure and the unmarked ones" with scenarios {
+  with_half_marked_book(() => {
+    expect run_command("find nước mắm").stdout == """
+      1 passage found:
+        pho:2: Nêm [nước mắm] và đường.
+
+      3 passages with some marks missing, so perhaps other words:
+        nua:1: kho ca voi [nuoc mắm] va đuong
+        nua:2: thêm [nươc măm] cho vừa
+        nua:3: [nước mam] ngon
+
+      1 passage written without marks, so perhaps other words:
+        tin:1: dung cho nhieu [nuoc mam]
+
+      """
+    expect run_command("find đường").stdout.contains("  nua:1: kho ca voi nuoc mắm va [đuong]\n")
+  })
+}
+
+test "half-marked passages are limited by -n, and give no suggestion" with scenarios {
+  with_half_marked_book(() => {
+    expect run_command("find nuoc mắm -n 1").stdout == """
+      3 passages found:
+        nua:1: kho ca voi [nuoc mắm] va đuong
+        (2 not shown)
+
+      2 passages with some marks missing, so perhaps other words:
+        nua:2: thêm [nươc măm] cho vừa
+        (1 not shown)
+
+      1 passage written without marks, so perhaps other words:
+        tin:1: dung cho nhieu [nuoc mam]
+
+      Spellings with more marks:
+        1  nuốc mắm  (see nua:4)
+        1  nước mắm  (see pho:2)
+
+      """
+  })
+}
+
+test "a search that only finds a half-marked passage succeeds" with scenarios {
+  with_half_marked_book(() => {
+    expect run_command("find đầu") == CommandResult {
+      stdout: "1 passage with some marks missing, so perhaps other words:\n"
+        + "  pho:3: Phi hành với [dầu].\n",
+    }
+  })
+}
+
 test "an unmarked phrase is shown with its accented spellings" with scenarios {
   with_tool(() => {
     write_file("bánh.txt", "Bơ\n")
