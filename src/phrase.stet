@@ -277,6 +277,20 @@ pub proof fn marks_may_be_left_out(typed: [Syllable], recipe: Recipe, start: Int
   claim passage_fit(typed, recipe, start) is some(:same | :fuller)
 }
 
+// Nor is a passage lost because its writer left marks out, whichever they were, even if others
+// were left out of the phrase's other syllables.
+pub proof fn marks_may_be_unwritten(typed: [Syllable], recipe: Recipe, start: Int) {
+  require 0 <= start <= recipe.size() - typed.size
+  require every i in 1..typed.size { breaks_before(recipe, start + i) <= 1 }
+  require every i, mine in typed {
+    written_at(recipe, start + i).bare == mine.bare
+      and (written_at(recipe, start + i).marks.all(mark => mine.marks.has(mark))
+        or mine.marks.all(mark => written_at(recipe, start + i).marks.has(mark)))
+  }
+
+  claim passage_fit(typed, recipe, start) is not none
+}
+
 // Nothing is missed when `Phrase.in_book` gives up.
 pub proof fn no_passage_lacks_a_form(typed: Typed, recipe: Recipe, start: Int) {
   require recipe.book.is_indexed(), passage_fit(typed, recipe, start) is not none
