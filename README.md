@@ -18,11 +18,15 @@ Search with no marks, and it also tells you how the phrase is spelled elsewhere:
       2  cá kho  (see ca-kho-to:1)
       1  cá khô  (see goi-xoai:3)
 
-Each mark that you remember narrows the search. Messages that have no marks are listed apart:
+Each mark that you remember narrows the search. Passages that lack some of your marks, or have none at all, are listed apart, and never give a suggestion:
 
     $ ./recipes find ca khô
     1 passage found:
       goi-xoai:3: Nướng [cá khô] rồi xé nhỏ. Bào xoài xanh thành sợi.
+
+    2 passages with some marks missing, so perhaps other words:
+      ca-kho-to:1: [Cá kho] tộ
+      ca-kho-to:5: [Cá kho] càng lâu càng ngon.
 
     1 passage written without marks, so perhaps other words:
       tin-nhan:1: con oi [ca kho] thi nho de lua nho, dung cho nhieu …
@@ -58,13 +62,16 @@ The proofs cover calls that finish, so they don't rule out a panic or running ou
 
 **Proved of a syllable,** once it's taken apart into letters and marks (src/marks.stet):
 - A typed syllable only matches one with the same letters, and a typed mark is never matched to a different mark.
-- In a sure match, the written syllable has every typed mark, though a tone may be on another vowel of the same run. The only other match is with a syllable that has no marks.
+- In a sure match, the written syllable has every typed mark, though a tone may be on another vowel of the same run. Any other match lacks a typed mark, and has no mark that wasn't typed.
 - Leaving out some or all of a syllable's marks still finds it.
 - A sure match counts as having more marks, which is what makes it a suggestion, only if it has one that wasn't typed. Otherwise each of its marks was typed.
 - Syllables that differ only in which vowel of a run has the tone, as `hoà` and `hòa` do, find each other, and neither counts as having more marks.
 
 **Proved of searching one recipe** (src/phrase.stet and src/dense.stet):
-- Each typed syllable is compared with the one that's written in its place, and no mark in a phrase is matched to a different mark. A passage has every typed mark, or else is set apart and has no marks at all. It counts as having more marks just when one of its syllables does.
+- Each typed syllable is compared with the one that's written in its place, and no mark in a phrase is matched to a different mark. A sure passage counts as having more marks just when one of its syllables does.
+- Each passage is of one sort. A sure one has every typed mark, and an unmarked one has no marks at all. A half-marked one has some mark and lacks a typed one, and each of its syllables has every typed mark or only typed marks.
+- A passage isn't lost because its writer left marks out, unless you type two tones, or two other marks, on one letter.
+- Only a sure passage that has more marks is counted for a suggestion.
 - Searching the compressed bytes gives every passage that fits, however many of its marks are left out, and no other. Each comes once, in order, with the number of the line that it starts on. That none is missed relies on the check of the word list below. That a recipe was stored with the syllables that splitting it gives is only tested.
 
 **Proved of storing recipes:**
@@ -78,7 +85,7 @@ The proofs cover calls that finish, so they don't rule out a panic or running ou
 **Only tested:**
 - Taking a phrase and its syllables apart, and which marks are tones. Every Vietnamese vowel is tried against every other, and each tone on each vowel of a run. Emoji and invisible characters are tried in and around syllables, and loose accents anywhere in a phrase.
 - Which names are accepted, and which recipe a name opens.
-- Gathering the matches of all the recipes, counting the suggestions, and printing them. They're compared with plain models, on forms of up to three bytes. One model is in Python, and searches 2,000 recipes for about 150 phrases, each with and without its marks.
+- Gathering the matches of all the recipes under their sorts, counting the suggestions, and printing them. They're compared with plain models, on forms of up to three bytes. One model is in Python, and searches 2,000 recipes for about 150 phrases, each with and without its marks.
 - That each place that `find` prints opens by `show NAME --line N`, with its passage or spelling on the first line.
 - The word lists and the file that join those three steps, so that packing as a whole works for any text, and that `show` prints what was stored.
 - That a book which the first build saved still reads back and can be searched (test/old_book).

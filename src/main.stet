@@ -169,7 +169,7 @@ fn find(book: Book, words: Words, options: Find) {
   typed = system.raw_name_bytes(words.join(" ")).into_text()
     else fail Refused { message: "the phrase isn't UTF-8. Check the terminal's encoding" }
   found = search.find(book, phrase.parse(typed), options.limit else system.no_limit)
-  if found.sure.total == 0 and found.unmarked.total == 0 { fail NothingFound {} }
+  if found.is_empty() { fail NothingFound {} }
   io.with_stdout(print => print(report.findings(found)))
 }
 

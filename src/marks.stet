@@ -56,6 +56,7 @@ fn read_if_it_returns(syllable: Str) -> Syllable? { read(syllable) }
 pub type Fit =
   | same      // it has just the marks that were typed
   | fuller    // it has those and more
+  | partial   // it has only some of those that were typed, so it may be another word
   | unmarked  // it has no marks where some were typed, so it may be another word
 
 // Returns none if the typed syllable doesn't find the written one.
@@ -70,7 +71,12 @@ pub fn fit(typed: Syllable, written: Syllable) -> Fit? {
   // In a sure match, each typed mark is on the same letter, or is a tone in the same run of vowels.
   claim if result is some(:same | :fuller) { has_marks_of(written, typed) }
 
-  // The only other match is with a syllable that has no marks at all, and that's always found.
+  // A partial match has some mark, and none that wasn't typed.
+  claim if result == :partial {
+    not written.marks.is_empty() and has_marks_of(typed, written)
+  }
+
+  // A syllable that has no marks at all is always found.
   claim (result == :unmarked)
     == (typed.bare == written.bare and written.marks.is_empty() and not typed.marks.is_empty())
 
@@ -84,16 +90,11 @@ pub fn fit(typed: Syllable, written: Syllable) -> Fit? {
     (result == :fuller) == not written.marks.is_empty()
   }
 
-  // It has just those marks only if each of its own was typed. Otherwise it has one that wasn't:
-  // either no typed mark stands for it, or its letter was typed with another tone.
+  // It has just those marks only if each of its own was typed. A fuller one has a mark that
+  // wasn't, and a partial one lacks a mark that was.
   claim if result == :same { has_marks_of(typed, written) }
-  claim if result == :fuller {
-    any theirs in written.marks {
-      not typed.marks.any(mine => mine.letter == theirs.letter and mine.sign == theirs.sign)
-        and (not typed.marks.any(mine => stands_for(mine, theirs))
-          or typed.marks.any(mine => competes(mine, theirs)))
-    }
-  }
+  claim if result == :fuller { lacks_a_mark_of(typed, written) }
+  claim if result == :partial { lacks_a_mark_of(written, typed) }
 
   // A Vietnamese syllable has one tone at most, and then it doesn't matter which vowel has it.
   claim if typed.bare == written.bare
@@ -101,14 +102,23 @@ pub fn fit(typed: Syllable, written: Syllable) -> Fit? {
       and has_one_tone_at_most(written) {
     (result == :same) == (has_marks_of(written, typed) and has_marks_of(typed, written))
       and (result == :fuller) == (has_marks_of(written, typed) and not has_marks_of(typed, written))
+      and (result is some(:partial | :unmarked))
+        == (has_marks_of(typed, written)
+          and not has_marks_of(written, typed)
+          and not clashes(typed, written))
   }
 
   if typed.bare != written.bare { return none }
+  has_no_others = written.marks.all(mark => typed.carries(mark))
   if typed.marks.all(mark => written.carries(mark)) {
-    return if written.marks.all(mark => typed.carries(mark)) { :same } else { :fuller }
+    return if has_no_others { :same } else { :fuller }
   }
 
-  if written.marks.is_empty() { :unmarked } else { none }
+  if written.marks.is_empty() { return :unmarked }
+
+  // If a letter is typed with two tones and written with one, that one is in the other's place.
+  if typed.marks.any(mark => written.displaces(mark)) { return none }
+  if has_no_others { :partial } else { none }
 }
 
 // Syllables that differ only in which vowel of a run has the tone, as "hoà" and "hòa" do, find each
@@ -132,9 +142,18 @@ fn Syllable.carries(self, mark: Mark) -> Bool {
     and not @marks.any(own => is_tone(own.sign) and own.letter == mark.letter)
 }
 
+fn Syllable.displaces(self, mark: Mark) -> Bool {
+  not @carries(mark)
+    and @marks.any(own => own.letter == mark.letter and is_tone(own.sign) == is_tone(mark.sign))
+}
+
 // Two tones on one letter compete, and so do two other marks, such as those of â and ă.
 spec fn competes(a: Mark, b: Mark) -> Bool {
   a.letter == b.letter and is_tone(a.sign) == is_tone(b.sign)
+}
+
+pub spec fn has_competing_marks(syllable: Syllable) -> Bool {
+  any a in syllable.marks { syllable.marks.any(b => competes(a, b) and a.sign != b.sign) }
 }
 
 // Some letter was typed with one mark, and is written with another of the same sort in its place.
@@ -152,6 +171,15 @@ spec fn stands_for(a: Mark, b: Mark) -> Bool {
 pub spec fn has_marks_of(syllable: Syllable, other: Syllable) -> Bool {
   every mark in other.marks {
     any own in syllable.marks { stands_for(own, mark) }
+  }
+}
+
+// Either nothing stands for one of the other's marks, or that mark's letter has another tone.
+pub spec fn lacks_a_mark_of(syllable: Syllable, other: Syllable) -> Bool {
+  any mark in other.marks {
+    not syllable.marks.any(own => own.letter == mark.letter and own.sign == mark.sign)
+      and (not syllable.marks.any(own => stands_for(own, mark))
+        or syllable.marks.any(own => competes(own, mark)))
   }
 }
 

@@ -10,10 +10,14 @@ test compare {
   "phở", "Phở"               => :same
   "phở", "pho"               => :unmarked
   "phở", "phố"               => none
-  "phở", "phơ"               => none
+  "phở", "phơ"               => :partial
+  "phơ", "phỏ"               => none
+  "nước", "nứoc"             => :partial
+  "nước", "nuốc"             => none
+  "đầu", "đậu"               => none
   "phở", "bở"                => none
   "bò", "bô"                 => none
-  "đầu", "dầu"               => none
+  "đầu", "dầu"               => :partial
   "dầu", "đầu"               => :fuller
   "đường", "Ðường"           => :same
   "hoà", "hòa"               => :same
@@ -24,6 +28,10 @@ test compare {
   "thuơ", "thưo"             => none
   "phởbo", "phơbỏ"           => none
   "aó", "áò"                 => none
+  "áò", "aó"                 => none
+  "áò", "áo"                 => :partial
+  "a\u{301}\u{323}", "á"     => none
+  "a\u{301}\u{323}", "à"     => none
   "pho\u{309}\u{31b}", "phở" => :same
   "creme", "crème"           => :fuller
   "ü", "ư"                   => none
@@ -48,7 +56,13 @@ fn charted_fit(row: Int, tone: Int, written_row: Int, written_tone: Int) -> Fit?
     return :fuller
   }
 
-  if written_row == bare_row and written_tone == 0 { :unmarked } else { none }
+  if written_row == bare_row and written_tone == 0 { return :unmarked }
+  if (written_row == bare_row or written_row == row)
+      and (written_tone == 0 or written_tone == tone) {
+    return :partial
+  }
+
+  none
 }
 
 test "every Vietnamese vowel against every other, in each case and each Unicode form" {
@@ -81,6 +95,7 @@ test "a tone moves within its run of vowels, and no other mark does" {
         for written in placed {
           expect compare("h{typed}n", unicode.nfc("h{written}n")) == :same
           expect compare("d{typed}n", "đ{written}n") == :fuller
+          expect compare("đ{typed}n", "d{written}n") == :partial
           expect compare("{typed}n{run}", "{run}n{written}") is none
         }
       }

@@ -176,7 +176,7 @@ fn Phrase.fit_at(self, recipe: Recipe, start: Size) -> Fit? {
     }
 
     invariant lacks_marks == any j in 0..i {
-      marks.fit(@typed[j], written_at(recipe, start + j)) == :unmarked
+      marks.fit(@typed[j], written_at(recipe, start + j)) is some(:partial | :unmarked)
     }
 
     invariant (adds_marks or keeps_marks)
@@ -187,6 +187,10 @@ fn Phrase.fit_at(self, recipe: Recipe, start: Size) -> Fit? {
     match try fits[recipe.spellings[start + i]] {
       :same => if not @typed[i].marks.is_empty() { keeps_marks = true }
       :fuller => adds_marks = true
+      :partial => {
+        keeps_marks = true
+        lacks_marks = true
+      }
       :unmarked => lacks_marks = true
     }
   }
@@ -195,8 +199,7 @@ fn Phrase.fit_at(self, recipe: Recipe, start: Size) -> Fit? {
     return if adds_marks { :fuller } else { :same }
   }
 
-  // Someone who marked part of the phrase meant the rest to be bare: "cá kho" isn't "cá khô".
-  if adds_marks or keeps_marks { none } else { :unmarked }
+  if adds_marks or keeps_marks { :partial } else { :unmarked }
 }
 
 // The rule for a whole phrase. It compares each typed syllable with the text that the recipe shows
@@ -218,7 +221,12 @@ pub spec fn passage_fit(typed: [Syllable], recipe: Recipe, start: Int) -> Fit? {
     written_at(recipe, start + i) == Syllable { bare: mine.bare, marks: [] }
   }
 
-  if is_bare { :unmarked } else { none }
+  if is_bare { return :unmarked }
+  if every i, mine in typed { marks.fit(mine, written_at(recipe, start + i)) is not none } {
+    return :partial
+  }
+
+  none
 }
 
 pub spec fn written_at(recipe: Recipe, at: Int) -> Syllable {
@@ -255,13 +263,21 @@ pub proof fn no_mark_is_mistaken(typed: [Syllable], recipe: Recipe, start: Int) 
       and not marks.clashes(mine, written_at(recipe, start + i))
   }
 
-  // Either the passage has every mark that was typed, or it's set apart and has none at all.
+  // Either the passage has every mark that was typed, or it's set apart. Then it has none at all,
+  // or each of its syllables has every typed mark or only typed marks.
   claim every i, mine in typed {
-    if passage_fit(typed, recipe, start) == :unmarked {
-      written_at(recipe, start + i).marks.is_empty()
-    } else {
-      marks.has_marks_of(written_at(recipe, start + i), mine)
+    theirs = written_at(recipe, start + i)
+    match passage_fit(typed, recipe, start) {
+      some(:unmarked) => theirs.marks.is_empty()
+      some(:partial) => marks.has_marks_of(theirs, mine) or marks.has_marks_of(mine, theirs)
+      else => marks.has_marks_of(theirs, mine)
     }
+  }
+
+  // A half-marked passage is of neither other sort: it has a mark, and lacks one that was typed.
+  claim if passage_fit(typed, recipe, start) == :partial {
+    any i in 0..typed.size { not written_at(recipe, start + i).marks.is_empty() }
+      and any i, mine in typed { marks.lacks_a_mark_of(written_at(recipe, start + i), mine) }
   }
 }
 
@@ -278,10 +294,12 @@ pub proof fn marks_may_be_left_out(typed: [Syllable], recipe: Recipe, start: Int
 }
 
 // Nor is a passage lost because its writer left marks out, whichever they were, even if others
-// were left out of the phrase's other syllables.
+// were left out of the phrase's other syllables. A letter that's typed with two competing marks,
+// which Vietnamese never has, is left out: to find just one would match it to the other.
 pub proof fn marks_may_be_unwritten(typed: [Syllable], recipe: Recipe, start: Int) {
   require 0 <= start <= recipe.size() - typed.size
   require every i in 1..typed.size { breaks_before(recipe, start + i) <= 1 }
+  require every mine in typed { not marks.has_competing_marks(mine) }
   require every i, mine in typed {
     written_at(recipe, start + i).bare == mine.bare
       and (written_at(recipe, start + i).marks.all(mark => mine.marks.has(mark))

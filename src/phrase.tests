@@ -20,9 +20,11 @@ test "a phrase is found with any of its marks, and never under others" {
   expect matches("bún", text).is_empty() and matches("ph", text).is_empty()
 }
 
-test "a missing mark is only excused where the whole phrase is bare" {
-  expect matches(each("cá khô", "ca khô"), "cá kho, cà kho, ca kho")
-    == [Match { start: 4, end: 6, line: 1, fit: :unmarked }]
+test "a missing mark sets a passage apart, and a different one leaves it out" {
+  text = "cá kho, cà kho, ca kho, cá khó"
+  expect matches("cá khô", text).map(m => (m.start, m.fit)) == [(0, :partial), (4, :unmarked)]
+  expect matches("ca khô", text).map(m => (m.start, m.fit))
+    == [(0, :partial), (2, :partial), (4, :unmarked)]
 }
 
 test "a phrase that can't be looked for is refused" {
@@ -75,6 +77,7 @@ table Word       | text: Str          | bare: Str | marks: Str {
   shore_in_parts | "BO\u{31b}\u{300}" | "bo"      | "wf"
   dau            | "dau"              | "dau"     | ""
   oil            | "dầu"              | "dau"     | "af"
+  bean           | "đậu"              | "dau"     | "daj"
   head           | "đầu"              | "dau"     | "daf"
 }
 
@@ -90,15 +93,18 @@ fn model_fit(typed: [Word], written: [(Gap, Word)]) -> Fit? {
   for i, mine in typed {
     (gap, theirs) = written[i]
     if mine.bare != theirs.bare or (i > 0 and gap.breaks > 1) { return none }
-    if not mine.marks.bytes.all(mark => theirs.marks.bytes.has(mark)) {
-      if written[..typed.size].any(((_, word)) => word.marks != "") { return none }
-      lacks_marks = true
-    }
-
-    if theirs.marks.size > mine.marks.size { adds_marks = true }
+    has_every_typed = mine.marks.bytes.all(mark => theirs.marks.bytes.has(mark))
+    has_only_typed = theirs.marks.bytes.all(mark => mine.marks.bytes.has(mark))
+    if not (has_every_typed or has_only_typed) { return none }
+    if not has_every_typed { lacks_marks = true }
+    if not has_only_typed { adds_marks = true }
   }
 
-  if lacks_marks { :unmarked } else if adds_marks { :fuller } else { :same }
+  if not lacks_marks {
+    return if adds_marks { :fuller } else { :same }
+  }
+
+  if written[..typed.size].any(((_, word)) => word.marks != "") { :partial } else { :unmarked }
 }
 
 fn model_matches(typed: [Word], written: [(Gap, Word)]) -> List<Match> {
@@ -154,20 +160,27 @@ test "several recipes, whose forms take up to three bytes, are searched as the m
   large = renumbered(packing.pack(texts), numbering.numbers)
   expect large.texts() == texts
   for size in 1..=3 {
-    var sure = List<Place>(), unmarked = List<Place>(), suggested = 0
+    var sure = List<Place>(), partial = List<Place>(), unmarked = List<Place>(), suggested = 0
     for i, written in recipes {
       for expected in model_matches(words[..size], written) {
-        edit places = if expected.fit is :unmarked { unmarked } else { sure }
+        edit places = match expected.fit {
+          :same | :fuller => sure
+          :partial => partial
+          :unmarked => unmarked
+        }
+
         places.push(Place { recipe: "{i}", line: expected.line })
         if expected.fit is :fuller { suggested += 1 }
       }
     }
 
     typed = parse(words[..size].map(word => word.text).join(" "))
-    found = search.find(large, typed, sure.size + unmarked.size)
+    found = search.find(large, typed, sure.size + partial.size + unmarked.size)
     expect found.sure.shown.map(passage => copy passage.place) == sure
+    expect found.partial.shown.map(passage => copy passage.place) == partial
     expect found.unmarked.shown.map(passage => copy passage.place) == unmarked
     expect found.sure.total == sure.size and found.unmarked.total == unmarked.size
+    expect found.partial.total == partial.size
     expect found.spellings.ranked().sum(suggestion => suggestion.count) == suggested
   }
 }

@@ -16,6 +16,7 @@ pub data Passages { shown: List<Passage> = [], total: Int = 0 }
 
 pub data Findings {
   sure: Passages = Passages {},      // these have every mark that was typed
+  partial: Passages = Passages {},   // these have some marks, but lack one that was typed
   unmarked: Passages = Passages {},  // these have no marks at all, though some were typed
   spellings: Tally = Tally.new(),    // those of the sure passages that add a mark
 }
@@ -35,9 +36,16 @@ pub fn find(book: Book, typed: Typed, limit: Size) -> Findings {
   )
 }
 
+pub fn Findings.is_empty(self) -> Bool { @sure.total + @partial.total + @unmarked.total == 0 }
+
 fn Findings.note(edit self, name: Str, recipe: Recipe, found: Match, limit: Size) {
   if found.fit is :fuller { @spellings.note(name, recipe, found) }
-  edit passages = if found.fit is :unmarked { @unmarked } else { @sure }
+  edit passages = match found.fit {
+    :same | :fuller => @sure
+    :partial => @partial
+    :unmarked => @unmarked
+  }
+
   passages.total += 1
   if passages.shown.size < limit {
     place = Place { recipe: name, line: found.line }
@@ -48,6 +56,7 @@ fn Findings.note(edit self, name: Str, recipe: Recipe, found: Match, limit: Size
 fn Findings.join(edit self, take later: Findings, limit: Size) {
   @spellings.join(later.spellings)
   @sure.join(take later.sure, limit)
+  @partial.join(take later.partial, limit)
   @unmarked.join(take later.unmarked, limit)
 }
 

@@ -29,6 +29,15 @@ test "with more recipes than parts, all are counted and the first by name are sh
     == List.filled_by(min(limit, 50), n => Place { recipe: n.zero_pad(2), line: 2 })
 }
 
+test "half-marked passages are counted and limited in the same way" {
+  book = packing.pack(Map.of_pairs(List.filled_by(50, n => ("{(49 - n).zero_pad(2)}", "dầu"))))
+  limit = each(0, 1, 7, 50, 99)
+  found = find(book, phrase.parse("đầu"), limit)
+  expect found.partial.total == 50 and found.sure.total == 0 and found.unmarked.total == 0
+  expect found.partial.shown.map(passage => copy passage.place)
+    == List.filled_by(min(limit, 50), n => Place { recipe: n.zero_pad(2), line: 1 })
+}
+
 fn suggested(typed: Str, texts: [Str]) -> List<Text> {
   book = packing.pack(Map.of_pairs(List.filled_by(texts.size, n => ("{n}", "{texts[n]}"))))
   find(book, phrase.parse(typed), 0).spellings
@@ -61,6 +70,7 @@ test "a suggestion keeps every mark that was typed, and adds one" {
   texts = ["cá kho; cá khô; cà khô; ca khô"]
   expect suggested("cá kho", texts) == ["1 cá khô 0:1"]
   expect suggested("cá khô", texts).is_empty()
+  expect suggested("ca khô", texts) == ["1 cá khô 0:1", "1 cà khô 0:1"]
 }
 
 test "syllables that were never seen together aren't suggested" {
@@ -86,10 +96,11 @@ fn with_invisibles(text: Str, choices: [(u8, u8, u8)]) -> Text {
 }
 
 // What a search tells the user, apart from the excerpts.
-fn outcome(typed: Str, text: Str) -> (List<Int>, List<Int>, List<Text>) {
+fn outcome(typed: Str, text: Str) -> (List<Int>, List<Int>, List<Int>, List<Text>) {
   found = find(packing.pack(Map.of_pairs([("a", "{text}")])), phrase.parse(typed), 100)
   (
     found.sure.shown.map(passage => passage.place.line),
+    found.partial.shown.map(passage => passage.place.line),
     found.unmarked.shown.map(passage => passage.place.line),
     suggested(typed, [text]),
   )
@@ -100,7 +111,7 @@ test "no invisible character, in a recipe or a phrase, changes what's found or s
   in_phrase: List<(u8, u8, u8)>,
 ) {
   text = "Cá kho, ca\u{300} kho\u{302}\nca kho 25phút\n\nkho cá\nkho, cá kho"
-  for typed in ["ca kho", "ca\u{301} kho", "25 phut", "ca"] {
+  for typed in ["ca kho", "ca\u{301} kho", "ca kho\u{302}", "25 phut", "ca"] {
     expected = outcome(typed, text)
     expect not expected.0.is_empty()
     expect outcome(with_invisibles(typed, in_phrase), with_invisibles(text, in_text)) == expected

@@ -17,6 +17,9 @@ pub type Tally { seen: Map<Text, Sightings> = Map() }
 pub fn Tally.new() -> Tally { Tally {} }
 
 pub fn Tally.note(edit self, name: Str, recipe: Recipe, found: Match) {
+  // Only a passage that has every typed mark, and adds one, may give a suggestion.
+  proved require found.fit is :fuller
+
   var written = "{recipe.syllable(found.start)}"
   for at in found.start + 1..found.end {
     written.add(recipe.gap_before(at))

@@ -69,12 +69,12 @@ def make_recipes(count):
 
 
 def plain_search(phrase, recipes, apart):
-    """Returns the places of the sure and the unmarked passages, and the spellings in order,
-    each with its count and its first place."""
+    """Returns the places of the sure, the half-marked and the unmarked passages, and the
+    spellings in order, each with its count and its first place."""
     typed = [take_apart(word) for word in phrase.split()]
     words = ["|".join(word for word in apart if apart[word][0] == bare) for bare, _ in typed]
     pattern = re.compile(r"\b(?=(" + r"\W+".join(f"(?:{each})" for each in words) + r")\b)")
-    sure, unmarked, spellings = [], [], collections.defaultdict(list)
+    sure, partial, unmarked, spellings = [], [], [], collections.defaultdict(list)
     for name, text in recipes.items():
         for found in pattern.finditer(text):
             if "\n\n" in found[1]:
@@ -87,12 +87,14 @@ def plain_search(phrase, recipes, apart):
                     spellings[" ".join(found[1].split())].append(place)
             elif not any(theirs for _, theirs in pairs):
                 unmarked.append(place)
+            elif all(mine <= theirs or theirs <= mine for mine, theirs in pairs):
+                partial.append(place)
     rows = [(spelling, len(places), places[0]) for spelling, places in spellings.items()]
-    return sure, unmarked, sorted(rows, key=lambda row: -row[1])
+    return sure, partial, unmarked, sorted(rows, key=lambda row: -row[1])
 
 
 def printed_search(phrase, timed):
-    sure, unmarked, spellings = [], [], []
+    sure, partial, unmarked, spellings = [], [], [], []
     for section in run("find", phrase, timed=timed).split("\n\n"):
         heading, _, rows = section.partition("\n")
         if heading.startswith("Spellings"):
@@ -101,8 +103,9 @@ def printed_search(phrase, timed):
                 spellings.append((spelling, int(count.replace(",", "")), tuple(place)))
         else:
             places = re.findall(r"^  (r\d+):(\d+): ", rows, re.M)
-            (unmarked if "without" in heading else sure).extend(places)
-    return sure, unmarked, spellings
+            sort = unmarked if "without" in heading else partial if "missing" in heading else sure
+            sort.extend(places)
+    return sure, partial, unmarked, spellings
 
 
 def check_opens(spelling, name, line):
@@ -113,12 +116,13 @@ def check_opens(spelling, name, line):
 
 
 def check_search(phrase, recipes, apart, timed):
-    """Types the phrase with all of its marks, without its tones, and with no marks."""
+    """Types the phrase with all of its marks, without its tones, with no marks, and with a bar
+    on each d, which is one more than some of its passages have."""
     toneless = nfc(re.sub(f"[{TONES}]", "", unicodedata.normalize("NFD", phrase)))
-    for typed in dict.fromkeys([phrase, toneless, take_apart(phrase)[0]]):
+    for typed in dict.fromkeys([phrase, toneless, take_apart(phrase)[0], phrase.replace("d", "đ")]):
         printed = printed_search(typed, timed)
         assert printed == plain_search(typed, recipes, apart), typed
-        for spelling, _, place in printed[2][:1] + printed[2][1:][-1:]:
+        for spelling, _, place in printed[3][:1] + printed[3][1:][-1:]:
             check_opens(spelling, *place)
 
 
