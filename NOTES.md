@@ -1,11 +1,8 @@
 # Notes
 
 ## Open questions about the spec
-- **Should a marked search find a message that has no marks?** The spec only forbids matching a mark to a *different* mark, and the messages are part of the collection, so `phở` finds `pho`. But `mè` (sesame) then finds `me` (tamarind) too, so such passages are listed apart, after the sure ones, and never give a suggestion.
 - **Should a letter that's typed with two tones list a passage that has just one of them?** `á` with a dot below as well doesn't list `á` as half-marked, though it has no mark that wasn't typed. The typed dot would be matched to the sắc that's on its letter, and rule 2 comes first. The same goes for two other marks on one letter, such as those of `â` and `ă`. No Vietnamese word has either.
-- **Should look-alikes other than `Ð` be found?** `pho bo` misses a title in fancy letters such as `𝐏𝐡𝐨̛̉ 𝐛𝐨̀`, and `180°C` misses `180ºC`, whose `º` is a letter. Treating them as plain would change the forms in saved books.
-- **Should a search pack an older book again?** A book's syllables and word list follow the build that last changed it, and a search trusts them. So one from an earlier build still breaks its syllables at invisible characters, until the next `add` or `remove`, even an `add` of the same text. A search could notice that and pack it in memory, if the file recorded which rules it follows.
-- **Is `hoà` the same as `hòa`?** Both ways of placing the tone are in use, so each finds the other. As suggestions they're counted apart.
+- **Should other loose accents be refused too?** Only the four that README.md names are. Their look-alikes, such as the full-width `｀`, and other languages' accents, such as `¨`, are still punctuation, so `ca｀` also finds `cá`.
 
 ## What must always hold
 1. Every recipe reads back exactly as it was written, byte for byte.
@@ -19,9 +16,11 @@
 
 ## Other rules
 - A search matches whole syllables, whatever their capitals or Unicode form. Digits are a syllable of their own, so `muong` finds `2muỗng`.
+- A marked search lists a passage that has no marks at all apart, after the other two sorts, since `me` may not be `mè`.
 - A passage is half-marked if it has some mark, lacks a typed one, and each of its syllables has either every mark that was typed for it or no mark that wasn't. So `ca khô` lists `cá kho`, but `phơ` doesn't list `phỏ`. A search that finds only half-marked or unmarked passages exits with 0.
 - Invisible characters, such as a soft hyphen or a zero-width space, count for nothing in a search, and are left out of a suggestion.
 - The bar of `đ` is a mark, so `dau` finds `đầu`, and `đầu` only lists `dầu` as half-marked. The look-alike `Ð` counts as `Đ`, and is suggested as `đ`. Other languages' marks, as in `crème`, work like Vietnamese ones.
+- A tone may be on any vowel of its run, so `hoà` and `hòa` find each other. As suggestions they're counted apart.
 - The same tone twice in one run of vowels counts as one, so `hòa` and `hòà` find each other, and neither is suggested for the other.
 - Punctuation and emoji are ignored in a search. A phrase may wrap onto the next line, but not cross a line that has no syllables, or run into another recipe.
 - Matches may overlap, and each is a passage. It shows up to eight syllables on each side, from the same line.

@@ -52,6 +52,11 @@ A phrase is refused if it has an accent that missed its letter: `´`, `` ` ``, `
 
 An empty text, or one with no letters or digits, never replaces a recipe that has words, so a pipe that gives nothing can't wipe one out. **Any other replacement has no undo,** even if the text was cut short.
 
+## Limits
+- Telex and VNI aren't understood, so `mef` and `me2` don't find `mè`.
+- `Ð`, for `Đ`, is the only look-alike that's found. `pho bo` misses a title in fancy letters such as `𝐏𝐡𝐨̛̉ 𝐛𝐨̀`, and `180°C` misses `180ºC`.
+- A search doesn't pack an older book again, so one from an earlier build may still break its syllables at invisible characters. The next `add` or `remove` does, even an `add` of the same text.
+
 ## How it's stored
 Each syllable is the number of its bare form, such as `pho`, which takes one byte for the 240 commonest forms and two for the next 3,840. A search looks for those bytes without unpacking them. A second stream has a Huffman code that chooses among that form's spellings (`phở`, `Phở`, `phố`), and takes no bits if it has just one. A third has the spaces and punctuation. src/book.stet has the details.
 
