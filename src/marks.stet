@@ -115,10 +115,10 @@ pub fn fit(typed: Syllable, written: Syllable) -> Fit? {
   }
 
   if written.marks.is_empty() { return :unmarked }
+  if not has_no_others { return none }
 
   // If a letter is typed with two tones and written with one, that one is in the other's place.
-  if typed.marks.any(mark => written.displaces(mark)) { return none }
-  if has_no_others { :partial } else { none }
+  if typed.marks.any(mark => written.displaces(mark)) { none } else { :partial }
 }
 
 // Syllables that differ only in which vowel of a run has the tone, as "hoà" and "hòa" do, find each
