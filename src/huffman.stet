@@ -130,6 +130,8 @@ pub fn Code.codewords(self) -> List<Codeword> {
     for done in 0..count {
       invariant next == first_of(@per_length, length) + done
       invariant codewords.size == @per_length[..length].sum() + done
+
+      // Each codeword so far is read back as its own rank.
       invariant every rank, codeword in codewords { @gives(rank, codeword) }
 
       codewords.push(Codeword { bits: next, length })
