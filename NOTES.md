@@ -1,8 +1,7 @@
 # Notes
 
 ## Open questions about the spec
-- **Should a letter that's typed with two tones list a passage that has just one of them?** `á` with a dot below as well doesn't list `á` as half-marked, though it has no mark that wasn't typed. The typed dot would be matched to the sắc that's on its letter, and rule 2 comes first. The same goes for two other marks on one letter, such as those of `â` and `ă`. No Vietnamese word has either.
-- **Should other loose accents be refused too?** Only the four that README.md names are. Their look-alikes, such as the full-width `｀`, and other languages' accents, such as `¨`, are still punctuation, so `ca｀` also finds `cá`.
+- **Is a tone that's written twice lost if a draft writes it once?** A search counts the same tone twice in one run of vowels as one, so a draft does too, and `núóc` may become `nước`.
 
 ## What must always hold
 1. Every recipe reads back exactly as it was written, byte for byte.
@@ -13,11 +12,15 @@
 6. If the book is damaged I'm told so. It's never shown as if it were right, or written over.
 7. A recipe that has words is never replaced by a text that has none.
 8. Each passage is listed under one sort only, and a suggestion only comes from a passage that has every mark I typed.
+9. A draft differs from its recipe only by added marks. No written mark is lost or swapped for a different one.
+10. Each spelling that a draft uses or offers is really written at the place that `--why` gives, and its count is right.
+11. Drafting never changes the book.
 
 ## Other rules
 - A search matches whole syllables, whatever their capitals or Unicode form. Digits are a syllable of their own, so `muong` finds `2muỗng`.
 - A marked search lists a passage that has no marks at all apart, after the other two sorts, since `me` may not be `mè`.
 - A passage is half-marked if it has some mark, lacks a typed one, and each of its syllables has either every mark that was typed for it or no mark that wasn't. So `ca khô` lists `cá kho`, but `phơ` doesn't list `phỏ`. A search that finds only half-marked or unmarked passages exits with 0.
+- A letter that's typed with two tones, or two other marks such as those of `â` and `ă`, doesn't list a passage that has just one of them.
 - Invisible characters, such as a soft hyphen or a zero-width space, count for nothing in a search, and are left out of a suggestion.
 - The bar of `đ` is a mark, so `dau` finds `đầu`, and `đầu` only lists `dầu` as half-marked. The look-alike `Ð` counts as `Đ`, and is suggested as `đ`. Other languages' marks, as in `crème`, work like Vietnamese ones.
 - A tone may be on any vowel of its run, so `hoà` and `hòa` find each other. As suggestions they're counted apart.
@@ -26,8 +29,14 @@
 - Matches may overlap, and each is a passage. It shows up to eight syllables on each side, from the same line.
 - Passages come in order of recipe name and then position. Only a line feed ends a line.
 - A suggestion has every mark that was typed and at least one more. It's the passage's own visible text with its punctuation, in lower case, and with a line break shown as a space. The commonest comes first, with its first passage.
-- A phrase is refused if it has no letters or digits, has a mark with no letter, or isn't UTF-8.
+- A phrase is refused if it has no letters or digits, has a mark with no letter, or isn't UTF-8. Only the four loose accents that README.md names are refused. Others, such as `｀` and `¨`, are punctuation.
 - A recipe that isn't UTF-8 is refused, since it couldn't be searched. If one file of an `add` is refused, none is added.
 - A text that has no syllables may go under a new name, or replace another like it. Over a recipe that has one, it's refused as empty, with or without `--replace`. A digit is a syllable, and an emoji isn't.
 - Adding the same text under the same name again succeeds, and changes nothing.
-- A recipe's name is its file's without the extension, and has to be one line of visible text, with only plain spaces and none at either end. `show` accepts a name with fewer marks or other capitals if only one recipe fits. `remove` needs the exact name.
+- A recipe's name is its file's without the extension, and has to be one line of visible text, with only plain spaces and none at either end. `show` and `draft` accept a name with fewer marks or other capitals if only one recipe fits. `remove` needs the exact name.
+- In a draft, a stretch is one to three syllables in a row on one line, with only white space and invisible characters between them, or nothing, as in `2muỗng`. A line is careful if at least half of its syllables have a mark, and digits count as syllables.
+- A source for a stretch is a sure match for it that's a stretch on a careful line of another recipe. It needn't have more marks.
+- A syllable's votes are the syllables in its place in the sources of its longest stretches that have any. Each written syllable votes once, and spellings are told apart and ranked as suggestions are. Marks that the draft adds never affect a vote.
+- A spelling with at least four fifths of the votes wins. If none does, shorter stretches aren't tried.
+- A syllable takes a winner that has more marks, in composed form, and its tone may move within its run of vowels. It keeps its own capitals, even the look-alike `Ð`, and its invisible characters, which come after their letter's marks. All else is printed byte for byte, and a draft that adds nothing exits with 0.
+- `draft --why` lists each syllable of letters, as it's written, that gained marks, had no winner or had no votes. A spelling's place is its first vote, by recipe name and then position.
