@@ -11,6 +11,9 @@ fn is_tone(sign: Char) -> Bool {
 // Unicode doesn't take đ apart, so this stands for its bar.
 const bar: Char = '\u{335}'
 
+// The capital of the Icelandic ð looks just like Đ, and is often typed for it.
+pub fn has_bar(lower: Char) -> Bool { lower is 'đ' | 'ð' }
+
 // `letter` is the position of the letter that has the mark. `cluster` is that of the first vowel in
 // the same run of vowels, or for a consonant its own position.
 pub data Mark { sign: Char, letter: Int, cluster: Int }
@@ -33,8 +36,7 @@ pub fn read(syllable: Str) -> Syllable {
     if not (is_vowel and was_vowel) { cluster = letter }
     was_vowel = is_vowel
 
-    // The capital of the Icelandic ð looks just like Đ, and is often typed for it.
-    if lower is 'đ' | 'ð' {
+    if has_bar(lower) {
       bare.push('d')
       marks.push(Mark { sign: bar, letter, cluster })
     } else {

@@ -56,7 +56,7 @@ pub fn Tally.ranked(self) -> List<Suggestion> {
 }
 
 // The capital of the Icelandic ð is often typed for Đ, and would look wrong in lower case.
-fn tidy(written: Str) -> Text {
+pub fn tidy(written: Str) -> Text {
   var visible = ""
   for c in written.chars {
     if not syllables.is_invisible(c) { visible.push_char(c) }

@@ -1,0 +1,44 @@
+// Gives a written syllable the marks of a fuller spelling.
+import unicode
+import ./marks
+import ./syllables
+
+// A letter, and the marks that follow it as characters of their own.
+data Letter { base: Char, signs: Text }
+
+// Returns the syllable in composed form, with its own capitals and invisible characters. The
+// spelling is in lower case, and has the same letters with more marks.
+pub fn respell(written: Str, spelling: Str) -> Text {
+  letters = letters_of(spelling)
+  var respelled = "", done = 0
+  for c in unicode.nfd(written).chars {
+    if syllables.is_invisible(c) {
+      respelled.push_char(c)
+    } else if not syllables.is_mark(c) {
+      respelled.push_char(with_bar_of(c, letters[done].base))
+      respelled.add(letters[done].signs)
+      done += 1
+    }
+  }
+
+  unicode.nfc(respelled)
+}
+
+fn letters_of(spelling: Str) -> List<Letter> {
+  var letters = List<Letter>()
+  for c in unicode.nfd(spelling).chars {
+    if syllables.is_mark(c) {
+      letters[letters.size - 1].signs.push_char(c)
+    } else {
+      letters.push(Letter { base: c, signs: "" })
+    }
+  }
+
+  letters
+}
+
+// The bar of đ is the one mark that's part of its letter. Any other letter stays as it was written.
+fn with_bar_of(own: Char, theirs: Char) -> Char {
+  if marks.has_bar(unicode.fold_char(own)) == marks.has_bar(theirs) { return own }
+  if unicode.is_upper(own) { unicode.upper_char(theirs) } else { theirs }
+}

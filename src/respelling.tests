@@ -1,0 +1,30 @@
+import ./suggestions
+
+test respell {
+  "ca", "cá"                   => "cá"
+  "CA", "cá"                   => "CÁ"
+  "DuOng", "đường"             => "ĐưỜng"
+  "nuo\u{301}c", "nước"        => "nước"
+  "nu\u{ad}oc\u{200b}", "nước" => "nư\u{ad}ớc\u{200b}"
+  "nu\u{ad}\u{31b}oc", "nước"  => "nư\u{ad}ớc"
+  "nứoc", "nước"               => "nước"
+  "núóc", "nước"               => "nước"
+  "\u{d0}uong", "đường"        => "\u{d0}ường"
+  "D\u{335}uong", "đường"      => "Đường"
+  "Đuong", "d\u{335}ường"      => "D\u{335}ường"
+  "Creme", "crème"             => "Crème"
+  "\u{b5}a", "\u{3bc}á"        => "\u{b5}á"
+}
+
+// Some letters fall into several, and some have a capital that doesn't lead back to them.
+test "any letter is kept, and its tidied spelling has the same marks" {
+  runs = unicode.category_ranges("L") else panic("Unicode has letters")
+  for run in runs.chunks(2) {
+    for code in run[0]..=run[1] {
+      c = Char.of(u32(code)) else panic("it's a character")
+      spelling = suggestions.tidy("a\u{301}{c}")
+      expect marks.read(spelling) == marks.read("a\u{301}{c}")
+      expect respell("A{c}", spelling) == unicode.nfc("Á{c}")
+    }
+  }
+}
