@@ -1,0 +1,27 @@
+// Lays a recipe out as words, each of which knows its line and its chain. A chain is as many
+// syllables in a row as have only white space between them on one line, so a stretch is any short
+// part of a chain.
+import ./syllables
+
+// A syllable and the gap that follows it. Lines count from 1, and chains from 0.
+pub data Word { syllable: Str, gap: Str, line: Int, chain: Int }
+
+pub data Layout { first_gap: Str, words: List<Word> }
+
+pub fn of(text: Str) -> Layout {
+  pieces = syllables.split(text)
+  var words = List<Word>(), line = 1 + pieces.first_gap.count("\n"), chain = 0
+  for piece in pieces {
+    words.push(Word { syllable: piece.syllable, gap: piece.gap, line, chain })
+    if ends_chain(piece.gap) {
+      line += piece.gap.count("\n")
+      chain += 1
+    }
+  }
+
+  Layout { first_gap: pieces.first_gap, words }
+}
+
+fn ends_chain(gap: Str) -> Bool {
+  gap.chars.any(c => c == '\n' or not (c.is_space() or syllables.is_invisible(c)))
+}
