@@ -6,6 +6,7 @@ import unicode
 import ./book { Book, Texts }
 import ./book_file
 import ./collection
+import ./draft
 import ./phrase
 import ./report
 import ./search
@@ -25,6 +26,7 @@ type Command =
   | find(words: Words, Find)  // find a phrase, typed with any of its marks
   | list                      // list the recipes' names
   | show(name: Text, Show)    // print a recipe exactly as it was written
+  | draft(name: Text)         // print a recipe with its missing marks, guessed from the others
   | remove(name: Text)        // remove a recipe for good
   | stats                     // show how much room the syllables and their accents take
 
@@ -85,6 +87,7 @@ fn run(path: Path, command: Command) {
     :find(words, options) => find(load(path), words, options)
     :list => for name in load(path).recipes.keys().sorted() { Console.print(name) }
     :show(name, options) => show(load(path), name, options)
+    :draft(name) => print_draft(load(path), name)
     :remove(name) => remove(path, name)
     :stats => {
       file = read_book_file(path)
@@ -173,17 +176,30 @@ fn find(book: Book, words: Words, options: Find) {
   io.with_stdout(print => print(report.findings(found)))
 }
 
-fn show(book: Book, given: Str, options: Show) {
+fn name_meant(book: Book, given: Str) -> Text {
   names = collection.names_meant(unicode.nfc(given), book.recipes.keys())
   name = names.first() else fail collection.NoSuchName { name: given }
   if names.size > 1 {
     fail Refused { message: "{given} could be {names.join(" or ")}" }
   }
 
+  name
+}
+
+fn show(book: Book, given: Str, options: Show) {
+  name = name_meant(book, given)
   text = book.unpack(book.recipes[name]).text()
   rest = collection.from_line(text, options.line)
     else fail Refused { message: "{name} has no line {options.line}" }
   io.with_stdout(print => print(rest))
+}
+
+fn print_draft(book: Book, given: Str) {
+  name = name_meant(book, given)
+
+  // The texts are split afresh, so an older book's syllables aren't cut at invisible characters.
+  texts = book.texts()
+  io.with_stdout(print => print(draft.of(name, texts).text()))
 }
 
 fn remove(path: Path, given: Str) {

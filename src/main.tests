@@ -264,6 +264,46 @@ test "a passage is opened by its line, and a recipe by its name with fewer marks
   })
 }
 
+const tin = "CA, Duong: ca kho thi de lua nho.\r\nca kho,  ca chua, 2 muong Nuoc mam 🍜\r\n\r\n"
+  + "nho cho ca, kho\nme, rac me, them chanh"
+
+fn with_drafting_book(scene: fn()) {
+  scenarios.run(main, autostart: false, () => {
+    write_file("ca-kho.txt", "Cá kho tộ\nƯớp với nước mắm, đường.\nCá kho thì để lửa nhỏ.\n")
+    write_file("goi.txt", "Nướng cá khô rồi xé nhỏ.\nNhớ cho cá, cà chua.\nMẹ rắc mè\nThêm chanh\n")
+    write_file("nua.txt", "nuoc mắm, nuoc mâm, ca khô, duong\nroi xe nhỏ\n")
+    write_file("tin.txt", tin)
+    expect run_command("add ca-kho.txt goi.txt nua.txt tin.txt")
+      == CommandResult { stdout: "added ca-kho\nadded goi\nadded nua\nadded tin\n" }
+    scene()
+  })
+}
+
+test "a draft has the marks that the other recipes agree on, and isn't saved" with scenarios {
+  with_drafting_book(() => {
+    saved = read_file_bytes("recipes.book")
+    expect run_command("draft tin") == CommandResult {
+      stdout: "CÁ, Đường: cá kho thì để lửa nhỏ.\r\ncá kho,  cà chua, 2 muong Nước mắm 🍜\r\n\r\n"
+        + "nhớ cho cá, kho\nme, rắc mè, thêm chanh",
+    }
+
+    expect run_command("draft NUA")
+      == CommandResult { stdout: "nước mắm, nước mâm, cá khô, đường\nrồi xé nhỏ\n" }
+    expect run_command("show tin") == CommandResult { stdout: tin }
+    expect read_file_bytes("recipes.book") == saved
+  })
+}
+
+test "draft opens and refuses names as show does, and succeeds if it adds nothing" with scenarios {
+  with_tool(() => {
+    expect run_command("draft pho") == CommandResult { stdout: pho }
+    expect run_command("draft bun") == refused("there's no recipe named bun")
+    expect run_command("add - --name Phố", input: "").exit_code == 0
+    expect run_command("draft phố") == CommandResult {}
+    expect run_command("draft pho") == refused("pho could be phở or Phố")
+  })
+}
+
 test "a recipe is only written over on request" with scenarios {
   with_tool(() => {
     write_file("phở.md", "Phở gà")
@@ -382,7 +422,7 @@ test "a missing, wrong or damaged book is reported and left alone" with scenario
     var damaged = read_file_bytes("recipes.book") else panic("the book was saved")
     damaged[damaged.size / 2] ^= 1
     write_file("recipes.book", damaged)
-    expect run_command(each("list", "show phở", "find pho", "add message.txt"))
+    expect run_command(each("list", "show phở", "find pho", "draft phở", "add message.txt"))
       == refused("recipes.book is damaged, and has been left as it is")
     expect read_file_bytes("recipes.book") == damaged
   })
@@ -448,6 +488,7 @@ table Concurrent | arguments: Str {
   add            | "add message.txt"
   replace        | "add message.txt --replace --name phở"
   show           | "show phở"
+  draft          | "draft phở"
   remove         | "remove phở"
 }
 
