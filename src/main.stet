@@ -26,7 +26,7 @@ type Command =
   | find(words: Words, Find)  // find a phrase, typed with any of its marks
   | list                      // list the recipes' names
   | show(name: Text, Show)    // print a recipe exactly as it was written
-  | draft(name: Text)         // print a recipe with its missing marks, guessed from the others
+  | draft(name: Text, Draft)  // print a recipe with its missing marks, guessed from the others
   | remove(name: Text)        // remove a recipe for good
   | stats                     // show how much room the syllables and their accents take
 
@@ -45,6 +45,10 @@ data Find {
 
 data Show {
   line: Line = 1,  // start at this line, as find gives it
+}
+
+data Draft {
+  why: Bool,  // list the votes behind each guess instead
 }
 
 Options is cli.Cli { book as "-b --book FILE", command as "COMMAND" }
@@ -87,7 +91,7 @@ fn run(path: Path, command: Command) {
     :find(words, options) => find(load(path), words, options)
     :list => for name in load(path).recipes.keys().sorted() { Console.print(name) }
     :show(name, options) => show(load(path), name, options)
-    :draft(name) => print_draft(load(path), name)
+    :draft(name, options) => print_draft(load(path), name, options)
     :remove(name) => remove(path, name)
     :stats => {
       file = read_book_file(path)
@@ -194,12 +198,13 @@ fn show(book: Book, given: Str, options: Show) {
   io.with_stdout(print => print(rest))
 }
 
-fn print_draft(book: Book, given: Str) {
+fn print_draft(book: Book, given: Str, options: Draft) {
   name = name_meant(book, given)
 
   // The texts are split afresh, so an older book's syllables aren't cut at invisible characters.
   texts = book.texts()
-  io.with_stdout(print => print(draft.of(name, texts).text()))
+  drafted = draft.of(name, texts)
+  io.with_stdout(print => print(if options.why { report.reasons(drafted) } else { drafted.text() }))
 }
 
 fn remove(path: Path, given: Str) {

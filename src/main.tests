@@ -294,6 +294,57 @@ test "a draft has the marks that the other recipes agree on, and isn't saved" wi
   })
 }
 
+test "--why lists what gained marks, what had no winner and what had no votes" with scenarios {
+  with_drafting_book(() => {
+    expect run_command("draft tin --why").stdout == """
+      1: CA -> CÁ (4 of 5, see ca-kho:1)
+      1: Duong -> Đường (1 of 1, see ca-kho:2)
+      1: ca -> cá (1 of 1, see ca-kho:3)
+      1: thi -> thì (1 of 1, see ca-kho:3)
+      1: de -> để (1 of 1, see ca-kho:3)
+      1: lua -> lửa (1 of 1, see ca-kho:3)
+      1: nho -> nhỏ (1 of 1, see ca-kho:3)
+      2: ca -> cá (3 of 3, see ca-kho:1)
+      2: kho ? kho (2, see ca-kho:1), khô (1, see goi:1)
+      2: ca -> cà (1 of 1, see goi:2)
+      2: muong ? not found
+      2: Nuoc -> Nước (1 of 1, see ca-kho:2)
+      2: mam -> mắm (1 of 1, see ca-kho:2)
+      4: nho -> nhớ (1 of 1, see goi:2)
+      4: ca -> cá (1 of 1, see goi:2)
+      4: kho ? kho (2, see ca-kho:1), khô (1, see goi:1)
+      5: me ? mẹ (1, see goi:3), mè (1, see goi:3)
+      5: rac -> rắc (1 of 1, see goi:3)
+      5: me -> mè (1 of 1, see goi:3)
+      5: them -> thêm (1 of 1, see goi:4)
+
+      """
+    expect run_command("draft nua --why").stdout == """
+      1: nuoc -> nước (1 of 1, see ca-kho:2)
+      1: nuoc -> nước (1 of 1, see ca-kho:2)
+      1: mâm ? not found
+      1: ca -> cá (1 of 1, see goi:1)
+      1: duong -> đường (1 of 1, see ca-kho:2)
+      2: roi -> rồi (1 of 1, see goi:1)
+      2: xe -> xé (1 of 1, see goi:1)
+
+      """
+  })
+}
+
+test "--why gives a syllable as it's written, commas in counts, and no digits" with scenarios {
+  scenarios.run(main, autostart: false, () => {
+    write_file("a", "Cá, mè, MẸ, mẹ\n".repeat(1200) + "½ muối")
+    write_file("b", "\n".repeat(1000) + "C\u{ad}a, Me, ½, 25, muo\u{301}i, ca\u{301}")
+    expect run_command("add a b").exit_code == 0
+    expect run_command("draft b --why") == CommandResult {
+      stdout: "1001: C\u{ad}a -> C\u{ad}á (1,200 of 1,200, see a:1)\n"
+        + "1001: Me ? mẹ (2,400, see a:1), mè (1,200, see a:1)\n"
+        + "1001: muo\u{301}i -> muối (1 of 1, see a:1201)\n",
+    }
+  })
+}
+
 test "draft opens and refuses names as show does, and succeeds if it adds nothing" with scenarios {
   with_tool(() => {
     expect run_command("draft pho") == CommandResult { stdout: pho }
@@ -481,6 +532,14 @@ test "a book whose syllables were cut is mended by adding a recipe again" with s
     expect run_command("add - --name sauce", input: text).exit_code == 0
     expect run_command("find nước mắm").stdout
       == "1 passage found:\n  sauce:1: Pha [nư\u{ad}ớc mắm]\n"
+  })
+}
+
+test "a book whose syllables were cut is drafted from whole ones" with scenarios {
+  scenarios.run(main, autostart: false, () => {
+    write_file("recipes.book", cut_book)
+    expect run_command("draft sauce --why").stdout
+      == "1: Pha ? not found\n1: nư\u{ad}ớc ? not found\n1: mắm ? not found\n"
   })
 }
 

@@ -1,6 +1,8 @@
 // Words the results for the terminal.
+import ./draft { Choice, Draft }
 import ./search { Findings, Passages, Place }
 import ./suggestions { Suggestion }
+import ./syllables
 
 pub fn findings(found: Findings) -> Text {
   var text = ""
@@ -26,14 +28,43 @@ fn add_suggestions(edit text: Text, ranked: [Suggestion]) {
   add_heading(edit text, "Spellings with more marks")
   for suggestion in ranked {
     count = suggestion.count.with_commas().pad_start(width)
-    first = Place { recipe: suggestion.recipe, line: suggestion.line }
-    text.add("  {count}  {suggestion.spelling}  (see {cite(first)})\n")
+    text.add("  {count}  {suggestion.spelling}  ({see(suggestion)})\n")
   }
 }
 
 fn add_heading(edit text: Text, heading: Str) {
   if not text.is_empty() { text.push('\n') }
   text.add("{heading}:\n")
+}
+
+// Has a line for each syllable of letters that gained marks, had no winner or had no votes.
+pub fn reasons(drafted: Draft) -> Text {
+  var text = ""
+  for choice in drafted.choices {
+    if syllables.is_number(choice.word.syllable) { continue }
+    reason = reason_for(choice) else continue
+    text.add("{choice.word.line}: {choice.word.syllable} {reason}\n")
+  }
+
+  text
+}
+
+fn reason_for(choice: Choice) -> Text? {
+  ranked = choice.poll.value
+  match choice.verdict {
+    :respelled(fuller) => {
+      total = ranked.sum(each => each.count)
+      "-> {fuller} ({ranked[0].count.with_commas()} of {total.with_commas()}, {see(ranked[0])})"
+    }
+    :confirmed => none
+    :disputed => "? "
+      + ranked.map(each => "{each.spelling} ({each.count.with_commas()}, {see(each)})").join(", ")
+    :not_found => "? not found"
+  }
+}
+
+fn see(suggestion: Suggestion) -> Text {
+  "see {cite(Place { recipe: suggestion.recipe, line: suggestion.line })}"
 }
 
 fn cite(place: Place) -> Text { "{place.recipe}:{place.line}" }

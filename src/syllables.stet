@@ -57,6 +57,8 @@ pub fn reads_back(text: Str) -> Bool {
 
 pub fn any_in(text: Str) -> Bool { gap_end(text, 0) < text.size }
 
+pub fn is_number(syllable: Str) -> Bool { kind_at(syllable, 0).0 is :digit }
+
 // Whether c is a visible mark that's written as a character of its own, after its letter.
 pub fn is_mark(c: Char) -> Bool { kind_of(c) is :mark }
 
