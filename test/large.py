@@ -1,10 +1,11 @@
 #!/usr/bin/env python3
 """Runs the built program on a large made-up collection, and on texts of awkward shapes.
 
-The searches are checked against a plain scan that uses Python's own Unicode tables. An argument
-gives the number of recipes, for timing a larger collection by hand.
+The searches and drafts are checked against plain scans that use Python's own Unicode tables. An
+argument gives the number of recipes, for timing a larger collection by hand.
 """
 import collections
+import functools
 import itertools
 import os
 import random
@@ -144,6 +145,98 @@ def check_drawn_phrases(recipes, apart):
         check_search(phrase, likely, apart, timed=False)
 
 
+def stretches_of(text):
+    """Yields each stretch as a tuple of its syllables, and a list of their lines and offsets."""
+    for number, line in enumerate(text.split("\n"), 1):
+        for chain in re.finditer(r"[\w\s]+", line):
+            found = list(re.finditer(r"\w+", chain[0]))
+            words = tuple(word[0] for word in found)
+            places = [(number, chain.start() + word.start()) for word in found]
+            for size in [1, 2, 3]:
+                for at in range(len(words) - size + 1):
+                    yield words[at : at + size], places[at : at + size]
+
+
+def plain_draft(mine, recipes):
+    """Returns the draft and its reasons. All the texts are composed, and have no digits."""
+    apart = functools.cache(take_apart)
+    letters = functools.cache(lambda words: tuple(apart(word)[0] for word in words))
+    written = {letters(words): [] for words, _ in stretches_of(mine)}
+    for name, text in recipes.items():
+        lines = [re.findall(r"\w+", line) for line in text.split("\n")]
+        careful = [2 * sum(bool(apart(word)[1]) for word in line) >= len(line) for line in lines]
+        for words, places in stretches_of(text.lower()):
+            if careful[places[0][0] - 1] and letters(words) in written:
+                written[letters(words)].append((name, words, places))
+
+    @functools.cache
+    def sources(words):
+        return [
+            source
+            for source in written[letters(words)]
+            if all(apart(a)[1] <= apart(b)[1] for a, b in zip(words, source[1]))
+        ]
+
+    @functools.cache
+    def poll(stretches):
+        votes = {(n, ps[i]): ws[i] for words, i in stretches for n, ws, ps in sources(words)}
+        spellings = collections.defaultdict(list)
+        for (name, (line, _)), spelling in sorted(votes.items()):
+            spellings[spelling].append(f"{name}:{line}")
+        rows = [(spelling, len(places), places[0]) for spelling, places in spellings.items()]
+        return sorted(rows, key=lambda row: -row[1]), len(votes)
+
+    around = collections.defaultdict(list)
+    for words, places in stretches_of(mine):
+        for i, place in enumerate(places):
+            around[place, words[i]].append((words, i))
+    lines, reasons = [list(line) for line in mine.split("\n")], ""
+    for ((line, at), word), stretches in sorted(around.items()):
+        longest = max((len(words) for words, _ in stretches if sources(words)), default=0)
+        rows, total = poll(tuple(each for each in stretches if len(each[0]) == longest))
+        if not rows or 5 * rows[0][1] < 4 * total:
+            offers = ", ".join(f"{each} ({count:,}, see {place})" for each, count, place in rows)
+            reasons += f"{line}: {word} ? {offers or 'not found'}\n"
+        elif apart(word)[1] < apart(rows[0][0])[1]:
+            spelling, count, place = rows[0]
+            new = "".join(b.upper() if a.isupper() else b for a, b in zip(word, spelling))
+            lines[line - 1][at : at + len(word)] = new
+            reasons += f"{line}: {word} -> {new} ({count:,} of {total:,}, see {place})\n"
+    return "\n".join(map("".join, lines)), reasons
+
+
+def check_draft(recipes):
+    """Drafts over 5,000 syllables that are cut from the recipes, with most marks taken off."""
+    recipes = {name: nfc(text) for name, text in recipes.items()}
+    mine = "Zzz\n"
+    while len(mine.split()) < 5000:
+        words = re.findall(r"\w+\W+", rng.choice(list(recipes.values())))
+        start = rng.randrange(len(words))
+        for word in words[start : start + rng.randint(1, 6)]:
+            bare = take_apart(word)[0]
+            mine += rng.choice([word, bare, bare, bare, bare.capitalize()])
+    save("mine", mine)
+    run("add", "mine")
+    text, reasons = plain_draft(mine, recipes)
+    assert all(form in reasons for form in ["->", "), ", "not found"])
+    assert run("draft", "mine") == text
+    assert run("draft", "mine", "--why") == reasons
+
+
+def check_repetitive_draft():
+    """Every syllable of this draft gets nearly all 800,000 of the other recipes' as its votes."""
+    os.mkdir("same")
+    for number in range(2000):
+        save(f"same/{number:04}", "cá " * 400)
+    save("same/mine", "ca " * 5000)
+    run("--book", "same.book", "add", *(f"same/{name}" for name in os.listdir("same")))
+    start = time.monotonic()
+    reasons = run("--book", "same.book", "draft", "mine", "--why").splitlines()
+    assert time.monotonic() - start < 2
+    ends = [f"1: ca -> cá ({n:,} of {n:,}, see 0000:1)" for n in [796_000, 798_000, 800_000]]
+    assert reasons == ends[:2] + ends[2:] * 4996 + ends[1::-1]
+
+
 def check_collection(count):
     words, recipes = make_recipes(count)
     for name, text in recipes.items():
@@ -164,6 +257,8 @@ def check_collection(count):
 
     run("remove", "r00001")
     assert run("list").split() == [name for name in recipes if name != "r00001"]
+    del recipes["r00001"]
+    check_draft(recipes)
 
 
 def check_shape(name, text, phrase, heading):
@@ -172,9 +267,11 @@ def check_shape(name, text, phrase, heading):
     run(*book, "add", name)
     assert run(*book, "show", name) == text
     assert run(*book, "find", phrase).startswith(heading)
+    assert run(*book, "draft", name) == text
 
 
 check_collection(int(sys.argv[1]) if len(sys.argv) > 1 else 2000)
+check_repetitive_draft()
 check_shape("one-line", "phở bò " * 200_000, "bo pho", "199,999 passages found")
 check_shape("one-word", "ở" * 1_000_000 + " bò", "bo", "1 passage found")
 check_shape("one-gap", "bò" + "." * 3_000_000 + "bò", "bo bo", "1 passage found")
