@@ -6,19 +6,27 @@ import ./suggestions
 pub type Lexicon {
   by_writing: Map<Text, Size> = Map(),
   spellings: Map<Text, Spelling> = Map(),
-  forms: Map<Text, Size> = Map(),
+  forms: Map<Text, List<Size>> = Map(),  // the spellings that each has
 }
 
-data Spelling { parts: Syllable, form: Size }
+data Spelling { parts: Syllable, form: Size, rank: Size }
 
 pub fn Lexicon.new() -> Lexicon { Lexicon {} }
 
 pub fn Lexicon.number(edit self, written: Str) -> Size {
   if @by_writing.get(written) is some(known) { return known }
-  parts = marks.read(written)
-  form = @forms.get_or_insert(parts.bare, @forms.size)
-  number = @spellings.position_or_insert(suggestions.tidy(written), Spelling { parts, form })
+  tidied = suggestions.tidy(written)
+  number = @spellings.position(tidied) else @add(tidied)
   @by_writing[written] = number
+  number
+}
+
+fn Lexicon.add(edit self, spelling: Str) -> Size {
+  number = @spellings.size
+  parts = marks.read(spelling)
+  form = @forms.position_or_insert(parts.bare, [])
+  @spellings[spelling] = Spelling { parts, form, rank: @forms.value_at(form).size }
+  @forms.value_at(form).push(number)
   number
 }
 
@@ -30,7 +38,13 @@ pub fn Lexicon.is_marked(self, number: Size) -> Bool {
   not @spellings.value_at(number).parts.marks.is_empty()
 }
 
-pub fn Lexicon.is_sure_match(self, mine: Size, theirs: Size) -> Bool {
-  marks.fit(@spellings.value_at(mine).parts, @spellings.value_at(theirs).parts)
-    is some(:same | :fuller)
+// A spelling's position among those of its form.
+pub fn Lexicon.rank(self, number: Size) -> Size { @spellings.value_at(number).rank }
+
+// Returns whether each spelling of this one's form is a sure match for it, by rank.
+pub fn Lexicon.sure_matches(self, number: Size) -> List<Bool> {
+  mine = @spellings.value_at(number)
+  @forms.value_at(mine.form).map(theirs => {
+    marks.fit(mine.parts, @spellings.value_at(theirs).parts) is some(:same | :fuller)
+  })
 }

@@ -3,6 +3,7 @@
 // A common syllable has far too many sources to visit them each time it comes up. So one pass over
 // the book counts the ways that each of the recipe's runs of bare forms is spelled, and a
 // syllable's votes are worked out from those counts.
+import parallel
 import ./book { Texts }
 import ./layout { Word }
 import ./lexicon { Lexicon }
@@ -35,16 +36,17 @@ pub fn count(words: [Word], name: Str, texts: Texts) -> List<Poll> {
   for recipe in 0..sources.names.size { sources.read(recipe, texts[sources.names[recipe]]) }
 
   // Syllables that have the same neighbors share a poll.
-  var polls = List<Poll>(), taken = Map<(Run, Int), Poll>()
+  var contexts = Map<(Run, Int), Size>(), numbers = List<Size>()
   for chain in chains {
     for at in 0..chain.size {
       before = min(at, longest_stretch - 1)
       near = chain[at - before..min(at + longest_stretch, chain.size)]
-      polls.push(taken.get_or_insert_by((copy near, before), () => sources.poll(near, before)))
+      numbers.push(contexts.get_or_insert((copy near, before), contexts.size))
     }
   }
 
-  polls
+  polls = parallel.map(contexts.keys(), ((near, at)) => sources.poll(near, at))
+  numbers.map(number => polls[number])
 }
 
 fn Sources.spellings_of(edit self, words: [Word]) -> Run {
@@ -125,8 +127,9 @@ fn Sources.votes(self, chain: [Size], at: Int, size: Int) -> Map<Size, Sightings
 }
 
 fn Sources.for_each_source(self, mine: [Size], visit: fn([Size], Sightings)) {
+  fits = mine.map(spelling => @lexicon.sure_matches(spelling))
   for run, seen in @runs[@forms_of(mine)] {
-    if every i, theirs in run { @lexicon.is_sure_match(mine[i], theirs) } { visit(run, seen) }
+    if every i, theirs in run { fits[i][@lexicon.rank(theirs)] } { visit(run, seen) }
   }
 }
 
