@@ -8,10 +8,19 @@ pub data Word { syllable: Str, gap: Str, line: Int, chain: Int }
 
 pub data Layout { first_gap: Str, words: List<Word> }
 
+// The text that some words make up, after this first gap.
+pub spec fn joined(first_gap: Str, words: [Word]) -> [u8] {
+  first_gap.bytes + words.flat_map(word => word.syllable.bytes + word.gap.bytes)
+}
+
 pub fn of(text: Str) -> Layout {
+  claim joined(result.first_gap, result.words) == text.bytes
+
   pieces = syllables.split(text)
   var words = List<Word>(), line = 1 + pieces.first_gap.count("\n"), chain = 0
   for piece in pieces {
+    invariant joined(pieces.first_gap, words) + _rest.rest.bytes == text.bytes
+
     words.push(Word { syllable: piece.syllable, gap: piece.gap, line, chain })
     if ends_chain(piece.gap) {
       line += piece.gap.count("\n")

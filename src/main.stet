@@ -86,6 +86,9 @@ fn main() -> u8 {
 }
 
 fn run(path: Path, command: Command) {
+  // With the claim at the top of this file, drafting writes to no file at all.
+  claim if command is :draft(_, _) { change_book never called }
+
   match command {
     :add(files, options) => add(path, files, options)
     :find(words, options) => find(load(path), words, options)

@@ -9,6 +9,14 @@ data Letter { base: Char, signs: Text }
 // Returns the syllable in composed form, with its own capitals and invisible characters. The
 // spelling is in lower case, and has the same letters with more marks.
 pub fn respell(written: Str, spelling: Str) -> Text {
+  claim marks.parts_of(result) == marks.parts_of(spelling)
+
+  respelled = with_marks_of(written, spelling)
+  if marks.read(respelled) != marks.read(spelling) { panic("a syllable was wrongly respelled") }
+  respelled
+}
+
+fn with_marks_of(written: Str, spelling: Str) -> Text {
   letters = letters_of(spelling)
   var respelled = "", done = 0
   for c in unicode.nfd(written).chars {

@@ -11,7 +11,7 @@ type Kind = letter | digit | mark | invisible | other
 // A syllable and the gap that follows it.
 pub data Piece { syllable: Str, gap: Str }
 
-pub type Pieces { pub readonly first_gap: Str, rest: Str }
+pub type Pieces { pub readonly first_gap: Str, pub readonly rest: Str }
   claim @rest.is_empty() or kind_at(@rest, 0).0 is :letter | :digit
 
 pub fn split(text: Str) -> Pieces {
