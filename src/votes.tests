@@ -37,6 +37,10 @@ test "stretches that tie all vote, but a written syllable votes once" {
   expect polls("ca ca ca ca ca", ["cá cá cá cá cá cá"])[2] == "6 cá 0:1"
 }
 
+test "spellings that tie are ranked by where the vote is, and not where its source starts" {
+  expect polls("an ca ca ca to", ["ăn cà cá tộ"])[2] == "1 cà 0:1, 1 cá 0:1"
+}
+
 test "spellings are told apart as suggestions are" {
   expect polls("hoa", ["hòa\nHOÀ, hoa\u{300}, ho\u{ad}à"]) == ["3 hoà 0:2, 1 hòa 0:1"]
   expect polls("duong", ["\u{d0}ường, đường"]) == ["2 đường 0:1"]
