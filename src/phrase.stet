@@ -170,6 +170,7 @@ fn Phrase.fit_at(self, recipe: Recipe, start: Size) -> Fit? {
       marks.fit(@typed[j], written_at(recipe, start + j)) is not none
     }
 
+    // The syllables so far are in one paragraph, as `passage_fit` asks.
     invariant every j in 1..i { breaks_before(recipe, start + j) <= 1 }
     invariant adds_marks == any j in 0..i {
       marks.fit(@typed[j], written_at(recipe, start + j)) == :fuller
