@@ -38,11 +38,29 @@ Each mark that you remember narrows the search. Passages that lack some of your 
     Nướng cá khô rồi xé nhỏ. Bào xoài xanh thành sợi.
     Hoà đường với nước mắm, trộn đều, rắc mè rang lên trên.
 
+`draft` prints a whole recipe with its missing marks put in, taken from your other recipes. The book isn't changed.
+
+    $ ./recipes draft tin-nhan
+    con oi cá kho thi nho để lửa nhỏ, dùng cho nhieu nước mắm
+    canh chua thi dam mè với nước sợi truoc nhe
+
+**A draft is a guess.** A word that your book only has in another sense gets the wrong marks. Here `dùng`, `mè` and `sợi` should be `đừng`, `me` and `sôi`. `--why` lists what to check: each syllable that gained marks, had no winner or wasn't found.
+
+    $ ./recipes draft tin-nhan --why
+    1: con ? not found
+    1: oi ? not found
+    1: ca -> cá (3 of 3, see ca-kho-to:1)
+    1: kho ? kho (2, see ca-kho-to:1), khô (1, see goi-xoai:3)
+    …
+
+Each syllable is looked up with its neighbors, in the longest stretches of up to three syllables that another recipe has too. A stretch doesn't cross punctuation or a line's end, and only counts on a line where at least half of the syllables have a mark. Each syllable that's found in its place is a vote, and a spelling needs four fifths of the votes to win.
+
 | Command | What it does |
 |-|-|
 | `add FILE...` | Adds UTF-8 files, each named after its file. `add - --name NAME` reads standard input, and `--replace` writes over a recipe |
 | `find WORDS...` | Finds a phrase. `-n 5` shows at most five passages of each sort, and still counts them all |
 | `show NAME` | Prints a recipe exactly as it was written, or from `--line N` on |
+| `draft NAME` | Prints a recipe with its missing marks guessed, or with `--why` the votes behind them |
 | `list`, `remove NAME` | Lists the recipes, or removes one for good |
 | `stats` | Shows how much room the syllables and their accents take |
 
@@ -60,7 +78,7 @@ An empty text, or one with no letters or digits, never replaces a recipe that ha
 ## How it's stored
 Each syllable is the number of its bare form, such as `pho`, which takes one byte for the 240 commonest forms and two for the next 3,840. A search looks for those bytes without unpacking them. A second stream has a Huffman code that chooses among that form's spellings (`phở`, `Phở`, `phố`), and takes no bits if it has just one. A third has the spaces and punctuation. src/book.stet has the details.
 
-On a made-up collection of 109 MB, a syllable takes 10.4 bits and its accents and capitals 2.5, and the book is 31% of the text's size. On four cores, searching it takes from 0.06 s to about 0.2 s, and 0.8 s to print every passage of its commonest word. A change packs the whole book again, which at that size takes about 2 s and 450 MB. A book of just a few recipes is larger than they are, because of its word list.
+On a made-up collection of 109 MB, a syllable takes 10.4 bits and its accents and capitals 2.5, and the book is 31% of the text's size. On four cores, searching it takes from 0.06 s to about 0.2 s, and 0.8 s to print every passage of its commonest word. A change packs the whole book again, which at that size takes about 2 s and 450 MB. A draft of 5,000 syllables takes about 2 s at that size, and 0.15 s against 2,000 recipes. A book of just a few recipes is larger than they are, because of its word list.
 
 ## How far to trust it
 The proofs cover calls that finish, so they don't rule out a panic or running out of memory.
@@ -85,6 +103,11 @@ The proofs cover calls that finish, so they don't rule out a panic or running ou
 - The book that `add` or `remove` saves has that change, and every other recipe just as the old file had it. Adding never writes over a different text without being told to, and a recipe that has a syllable is never replaced by a text that has none. Which characters make a syllable is only tested. Reading your files and options into a change is only tested, and so is that a fair change goes through.
 - Only one function writes to a file. It only saves a book that has passed the checks below, and never over a file whose checksum is wrong.
 
+**Proved of a draft** (src/draft.stet):
+- It's the recipe byte for byte, but for the syllables that it respells. Once it's taken apart, each of those has the same letters, every written mark and some mark besides, though a tone may be on another vowel of its run. That relies on a check, made on every respelled syllable, that it came out with just the winner's letters and marks. That it keeps its capitals and invisible characters is only tested.
+- The spelling that's ranked first wins just if it has four fifths of the votes. Finding, counting and ranking the votes is only tested.
+- Drafting writes to no file.
+
 **Checked on every change,** before the new book is saved: it's unpacked and each recipe is compared byte for byte with its text, and its word list has to have each spelling under its own bare form, and no form twice. **Checked on every run:** the book's checksum, but not its word list, so a book from another build may hide a passage until it's next changed.
 
 **Only tested:**
@@ -92,6 +115,7 @@ The proofs cover calls that finish, so they don't rule out a panic or running ou
 - Which names are accepted, and which recipe a name opens.
 - Gathering the matches of all the recipes under their sorts, counting the suggestions, and printing them. They're compared with plain models, on forms of up to three bytes. One model is in Python, and searches 2,000 recipes for about 150 phrases, each with and without its marks.
 - That each place that `find` prints opens by `show NAME --line N`, with its passage or spelling on the first line.
+- A draft's votes, their counts and their places, and what `--why` prints. They're compared with two plain models. One is in Python, and drafts 5,000 syllables against 2,000 recipes.
 - The word lists and the file that join those three steps, so that packing as a whole works for any text, and that `show` prints what was stored.
 - That a book which the first build saved still reads back and can be searched (test/old_book).
 - That a crash, a power cut or a second run leaves the book whole, and that a damaged book is reported.
