@@ -57,7 +57,7 @@ fn decide(written: Str, ranked: [Suggestion]) -> Verdict {
   // A syllable gets just the winner's marks, and is left alone only if they aren't more than its
   // own.
   claim if result is :respelled(fuller) {
-    marks.parts_of(fuller) == marks.parts_of(ranked[0].spelling)
+    marks.are_alike(marks.parts_of(fuller), marks.parts_of(ranked[0].spelling))
       and only_adds_marks(marks.parts_of(written), marks.parts_of(fuller))
   }
 

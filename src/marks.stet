@@ -9,7 +9,7 @@ fn is_tone(sign: Char) -> Bool {
 }
 
 // Unicode doesn't take đ apart, so this stands for its bar.
-const bar: Char = '\u{335}'
+pub const bar: Char = '\u{335}'
 
 // The capital of the Icelandic ð looks just like Đ, and is often typed for it.
 pub fn has_bar(lower: Char) -> Bool { lower is 'đ' | 'ð' }
@@ -168,6 +168,13 @@ pub spec fn clashes(typed: Syllable, written: Syllable) -> Bool {
 
 spec fn stands_for(a: Mark, b: Mark) -> Bool {
   a.sign == b.sign and (a.letter == b.letter or (is_tone(a.sign) and a.cluster == b.cluster))
+}
+
+// They have the same letters, and the same marks on each, in whatever order.
+pub spec fn are_alike(a: Syllable, b: Syllable) -> Bool {
+  a.bare == b.bare
+    and a.marks.all(mark => b.marks.has(mark))
+    and b.marks.all(mark => a.marks.has(mark))
 }
 
 pub spec fn has_marks_of(syllable: Syllable, other: Syllable) -> Bool {

@@ -9,10 +9,15 @@ data Letter { base: Char, signs: Text }
 // Returns the syllable in composed form, with its own capitals and invisible characters. The
 // spelling is in lower case, and has the same letters with more marks.
 pub fn respell(written: Str, spelling: Str) -> Text {
-  claim marks.parts_of(result) == marks.parts_of(spelling)
+  claim marks.are_alike(marks.parts_of(result), marks.parts_of(spelling))
 
   respelled = with_marks_of(written, spelling)
-  if marks.read(respelled) != marks.read(spelling) { panic("a syllable was wrongly respelled") }
+  made = marks.read(respelled)
+  wanted = marks.read(spelling)
+  if made.bare != wanted.bare or Set.of(made.marks) != Set.of(wanted.marks) {
+    panic("a syllable was wrongly respelled")
+  }
+
   respelled
 }
 
@@ -23,8 +28,7 @@ fn with_marks_of(written: Str, spelling: Str) -> Text {
     if syllables.is_invisible(c) {
       respelled.push_char(c)
     } else if not syllables.is_mark(c) {
-      respelled.push_char(with_bar_of(c, letters[done].base))
-      respelled.add(letters[done].signs)
+      respelled.add(marked_like(c, letters[done]))
       done += 1
     }
   }
@@ -45,8 +49,11 @@ fn letters_of(spelling: Str) -> List<Letter> {
   letters
 }
 
-// The bar of đ is the one mark that's part of its letter. Any other letter stays as it was written.
-fn with_bar_of(own: Char, theirs: Char) -> Char {
-  if marks.has_bar(unicode.fold_char(own)) == marks.has_bar(theirs) { return own }
-  if unicode.is_upper(own) { unicode.upper_char(theirs) } else { theirs }
+// The bar of đ is the one mark that may be part of its letter. A letter that doesn't gain one stays
+// as it was written, even if the spelling has its bar as a separate character.
+fn marked_like(own: Char, theirs: Letter) -> Text {
+  is_barred = marks.has_bar(unicode.fold_char(own))
+  if is_barred == marks.has_bar(theirs.base) { return "{own}{theirs.signs}" }
+  if is_barred { return "{own}{theirs.signs.replace("{marks.bar}", "")}" }
+  "{if unicode.is_upper(own) { unicode.upper_char(theirs.base) } else { theirs.base }}{theirs.signs}"
 }
