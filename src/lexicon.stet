@@ -45,6 +45,8 @@ pub fn Lexicon.rank(self, number: Size) -> Size { @spellings.value_at(number).ra
 pub fn Lexicon.sure_matches(self, number: Size) -> List<Bool> {
   mine = @spellings.value_at(number)
   @forms.value_at(mine.form).map(theirs => {
-    marks.fit(mine.parts, @spellings.value_at(theirs).parts) is some(:same | :fuller)
+    // A word with very many marks would take long to compare with itself.
+    theirs == number
+      or marks.fit(mine.parts, @spellings.value_at(theirs).parts) is some(:same | :fuller)
   })
 }

@@ -127,8 +127,11 @@ fn Sources.votes(self, chain: [Size], at: Int, size: Int) -> Map<Size, Sightings
 }
 
 fn Sources.for_each_source(self, mine: [Size], visit: fn([Size], Sightings)) {
+  spelled = @runs[@forms_of(mine)]
+  if spelled.is_empty() { return }
+
   fits = mine.map(spelling => @lexicon.sure_matches(spelling))
-  for run, seen in @runs[@forms_of(mine)] {
+  for run, seen in spelled {
     if every i, theirs in run { fits[i][@lexicon.rank(theirs)] } { visit(run, seen) }
   }
 }
