@@ -1,7 +1,7 @@
 # Notes
 
 ## Open questions about the spec
-- **Is a tone that's written twice lost if a draft writes it once?** A search counts the same tone twice in one run of vowels as one, so a draft does too, and `núóc` may become `nước`.
+- **Should a search stop at a sentence's end that I typed myself?** The ticket leaves out every match that runs past one, but then `1.5 kg`, or a pasted `lửa nhỏ. Cho cá`, couldn't be found where it's written, against rule 3. So a match may pass a sentence's end just where the phrase has one too.
 
 ## What must always hold
 1. Every recipe reads back exactly as it was written, byte for byte.
@@ -15,6 +15,7 @@
 9. A draft differs from its recipe only by added marks. No written mark is lost or swapped for a different one.
 10. Each spelling that a draft uses or offers is really written at the place that `--why` gives, and its count is right.
 11. Drafting never changes the book.
+12. Every count and suggestion that `find` prints comes from passages that it lists, or would list without `-n`.
 
 ## Other rules
 - A search matches whole syllables, whatever their capitals or Unicode form. Digits are a syllable of their own, so `muong` finds `2muỗng`.
@@ -24,9 +25,10 @@
 - Invisible characters, such as a soft hyphen or a zero-width space, count for nothing in a search, and are left out of a suggestion.
 - The bar of `đ` is a mark, so `dau` finds `đầu`, and `đầu` only lists `dầu` as half-marked. The look-alike `Ð` counts as `Đ`, and is suggested as `đ`. Other languages' marks, as in `crème`, work like Vietnamese ones.
 - A tone may be on any vowel of its run, so `hoà` and `hòa` find each other. As suggestions they're counted apart.
-- The same tone twice in one run of vowels counts as one, so `hòa` and `hòà` find each other, and neither is suggested for the other.
-- Punctuation and emoji are ignored in a search. A phrase may wrap onto the next line, but not cross a line that has no syllables, or run into another recipe.
-- Matches may overlap, and each is a passage. It shows up to eight syllables on each side, from the same line.
+- The same tone twice in one run of vowels counts as one, so `hòa` and `hòà` find each other, and neither is suggested for the other. That holds in a draft too, so `núóc` may become `nước`.
+- A sentence ends wherever `.`, `!`, `?` or `…` stands between two syllables, whatever else is there, even in `1.5`. A match that runs past one isn't listed, counted or suggested, unless the phrase has any of those four between the same two syllables. One that's typed needn't be written, so `nho. cho` still finds `nhớ cho`.
+- Other punctuation and emoji are ignored in a search. A phrase may wrap onto the next line, but not cross a line that has no syllables, or run into another recipe.
+- Matches may overlap, and each is a passage. It shows up to eight syllables on each side, from the same line, even if they're in another sentence.
 - Passages come in order of recipe name and then position. Only a line feed ends a line.
 - A suggestion has every mark that was typed and at least one more. It's the passage's own visible text with its punctuation, in lower case, and with a line break shown as a space. The commonest comes first, with its first passage.
 - A phrase is refused if it has no letters or digits, has a mark with no letter, or isn't UTF-8. Only the four loose accents that README.md names are refused. Others, such as `｀` and `¨`, are punctuation.
