@@ -12,16 +12,21 @@ pub table BadPhrase | message: Str {
   stray_mark        | "the phrase has a mark that isn't on a letter"
 }
 
-pub type Typed = List<Syllable> where it.size > 0
+// A typed syllable, and whether a sentence ends between it and the one before.
+pub data Term { syllable: Syllable, follows_stop: Bool }
 
-// Punctuation is ignored. A mark with no letter can't be, since it would then match any other.
+pub type Typed = List<Term> where it.size > 0
+
+// Punctuation is ignored, except where it ends a sentence. A mark with no letter can't be, since it
+// would then match any other.
 pub fn parse(phrase: Str) -> Typed {
   pieces = syllables.split(phrase)
   refuse_marks(pieces.first_gap)
-  var typed = List<Syllable>()
+  var typed = List<Term>(), follows_stop = false
   for piece in pieces {
     refuse_marks(piece.gap)
-    typed.push(marks.read(piece.syllable))
+    typed.push(Term { syllable: marks.read(piece.syllable), follows_stop })
+    follows_stop = ends_sentence(piece.gap)
   }
 
   if typed.is_empty() { fail BadPhrase.empty }
@@ -38,6 +43,8 @@ fn refuse_marks(gap: Str) {
 // since messages often have "ngon^^" or "ngon~".
 fn is_loose_accent(c: Char) -> Bool { c is '´' | '`' | '˜' | '˘' }
 
+fn ends_sentence(gap: Str) -> Bool { gap.chars.any(c => c is '.' | '!' | '?' | '…') }
+
 // A phrase in the terms of one book.
 pub type Phrase {
   pub readonly typed: read Typed,
@@ -49,7 +56,7 @@ pub type Phrase {
   claim dense.is_whole(@pattern)
   claim dense.numbers_in(@pattern).size == @typed.size and @fits.size == @typed.size
   claim every i, number in dense.numbers_in(@pattern) {
-    number < @book.forms.size and is_table_for(@fits[i], @typed[i], @book.forms[number])
+    number < @book.forms.size and is_table_for(@fits[i], @typed[i].syllable, @book.forms[number])
   }
   claim @line_breaks.size == @book.gaps.size
   claim every i, gap in @book.gaps { @line_breaks[i] == gap.count("\n") }
@@ -65,16 +72,17 @@ spec fn is_table_for(fits: [Fit?], typed: Syllable, form: Form) -> Bool {
 // Returns none if the book doesn't have one of the bare forms.
 pub fn Phrase.in_book(typed: Typed, book: Book) -> Phrase? {
   claim if result is some(phrase) { phrase.typed == typed and identical(phrase.book, book) }
-  claim (result is none) == any syllable in typed {
-    every form in book.forms { form.bare != syllable.bare }
+  claim (result is none) == any term in typed {
+    every form in book.forms { form.bare != term.syllable.bare }
   }
 
   var pattern = List<u8>(), fits = List<List<Fit?>>()
-  for done, syllable in typed {
+  for done, term in typed {
     invariant dense.is_whole(pattern)
       and dense.numbers_in(pattern).size == done
       and fits.size == done
 
+    syllable = term.syllable
     number = try book.forms.find_where(form => form.bare == syllable.bare)
     dense.put(edit pattern, u32(number))
     fits.push(book.forms[number].spellings.map(written => marks.fit(syllable, marks.read(written))))
@@ -161,23 +169,24 @@ fn Phrase.fit_at(self, recipe: Recipe, start: Size) -> Fit? {
   claim result == passage_fit(@typed, recipe, start)
 
   prove every i in 0..@typed.size {
-    @fits[i][recipe.spellings[start + i]] == marks.fit(@typed[i], written_at(recipe, start + i))
+    @fits[i][recipe.spellings[start + i]]
+      == marks.fit(@typed[i].syllable, written_at(recipe, start + i))
   }
 
   var adds_marks = false, keeps_marks = false, lacks_marks = false
   for i, fits in @fits {
     invariant every j in 0..i {
-      marks.fit(@typed[j], written_at(recipe, start + j)) is not none
+      marks.fit(@typed[j].syllable, written_at(recipe, start + j)) is not none
     }
 
     // The syllables so far are in one paragraph, as `passage_fit` asks.
     invariant every j in 1..i { breaks_before(recipe, start + j) <= 1 }
     invariant adds_marks == any j in 0..i {
-      marks.fit(@typed[j], written_at(recipe, start + j)) == :fuller
+      marks.fit(@typed[j].syllable, written_at(recipe, start + j)) == :fuller
     }
 
     invariant lacks_marks == any j in 0..i {
-      marks.fit(@typed[j], written_at(recipe, start + j)) is some(:partial | :unmarked)
+      marks.fit(@typed[j].syllable, written_at(recipe, start + j)) is some(:partial | :unmarked)
     }
 
     invariant (adds_marks or keeps_marks)
@@ -186,7 +195,7 @@ fn Phrase.fit_at(self, recipe: Recipe, start: Size) -> Fit? {
     // A phrase may wrap onto the next line, but not run on into the next paragraph.
     if i > 0 and @line_breaks[recipe.gaps[start + i]] > 1 { return none }
     match try fits[recipe.spellings[start + i]] {
-      :same => if not @typed[i].marks.is_empty() { keeps_marks = true }
+      :same => if not @typed[i].syllable.marks.is_empty() { keeps_marks = true }
       :fuller => adds_marks = true
       :partial => {
         keeps_marks = true
@@ -205,25 +214,29 @@ fn Phrase.fit_at(self, recipe: Recipe, start: Size) -> Fit? {
 
 // The rule for a whole phrase. It compares each typed syllable with the text that the recipe shows
 // in that place, and knows nothing of forms or codes.
-pub spec fn passage_fit(typed: [Syllable], recipe: Recipe, start: Int) -> Fit? {
+pub spec fn passage_fit(typed: [Term], recipe: Recipe, start: Int) -> Fit? {
   if start < 0 or start + typed.size > recipe.size() { return none }
   if any i in 1..typed.size { breaks_before(recipe, start + i) > 1 } { return none }
-  if every i, mine in typed { marks.fit(mine, written_at(recipe, start + i)) == :same } {
+  if every i, mine in typed {
+    marks.fit(mine.syllable, written_at(recipe, start + i)) == :same
+  } {
     return :same
   }
 
   if every i, mine in typed {
-    marks.fit(mine, written_at(recipe, start + i)) is some(:same | :fuller)
+    marks.fit(mine.syllable, written_at(recipe, start + i)) is some(:same | :fuller)
   } {
     return :fuller
   }
 
   is_bare = every i, mine in typed {
-    written_at(recipe, start + i) == Syllable { bare: mine.bare, marks: [] }
+    written_at(recipe, start + i) == Syllable { bare: mine.syllable.bare, marks: [] }
   }
 
   if is_bare { return :unmarked }
-  if every i, mine in typed { marks.fit(mine, written_at(recipe, start + i)) is not none } {
+  if every i, mine in typed {
+    marks.fit(mine.syllable, written_at(recipe, start + i)) is not none
+  } {
     return :partial
   }
 
@@ -249,19 +262,19 @@ spec fn breaks_in(recipe: Recipe, gaps: Int) -> Int {
   }
 }
 
-spec fn is_right(found: Match, typed: [Syllable], recipe: Recipe) -> Bool {
+spec fn is_right(found: Match, typed: [Term], recipe: Recipe) -> Bool {
   found.end == found.start + typed.size
     and passage_fit(typed, recipe, found.start) == found.fit
     and found.line == 1 + breaks_in(recipe, found.start + 1)
 }
 
 // A mark that's typed is never matched to a different mark, anywhere in a phrase.
-pub proof fn no_mark_is_mistaken(typed: [Syllable], recipe: Recipe, start: Int) {
+pub proof fn no_mark_is_mistaken(typed: [Term], recipe: Recipe, start: Int) {
   require passage_fit(typed, recipe, start) is not none
 
   claim every i, mine in typed {
-    written_at(recipe, start + i).bare == mine.bare
-      and not marks.clashes(mine, written_at(recipe, start + i))
+    written_at(recipe, start + i).bare == mine.syllable.bare
+      and not marks.clashes(mine.syllable, written_at(recipe, start + i))
   }
 
   // Either the passage has every mark that was typed, or it's set apart. Then it has none at all,
@@ -270,25 +283,28 @@ pub proof fn no_mark_is_mistaken(typed: [Syllable], recipe: Recipe, start: Int) 
     theirs = written_at(recipe, start + i)
     match passage_fit(typed, recipe, start) {
       some(:unmarked) => theirs.marks.is_empty()
-      some(:partial) => marks.has_marks_of(theirs, mine) or marks.has_marks_of(mine, theirs)
-      else => marks.has_marks_of(theirs, mine)
+      some(:partial) =>
+        marks.has_marks_of(theirs, mine.syllable) or marks.has_marks_of(mine.syllable, theirs)
+      else => marks.has_marks_of(theirs, mine.syllable)
     }
   }
 
   // A half-marked passage is of neither other sort: it has a mark, and lacks one that was typed.
   claim if passage_fit(typed, recipe, start) == :partial {
     any i in 0..typed.size { not written_at(recipe, start + i).marks.is_empty() }
-      and any i, mine in typed { marks.lacks_a_mark_of(written_at(recipe, start + i), mine) }
+      and any i, mine in typed {
+        marks.lacks_a_mark_of(written_at(recipe, start + i), mine.syllable)
+      }
   }
 }
 
 // A passage within one paragraph is a sure match, however many of its marks are left out.
-pub proof fn marks_may_be_left_out(typed: [Syllable], recipe: Recipe, start: Int) {
+pub proof fn marks_may_be_left_out(typed: [Term], recipe: Recipe, start: Int) {
   require 0 <= start <= recipe.size() - typed.size
   require every i in 1..typed.size { breaks_before(recipe, start + i) <= 1 }
   require every i, mine in typed {
-    written_at(recipe, start + i).bare == mine.bare
-      and mine.marks.all(mark => written_at(recipe, start + i).marks.has(mark))
+    written_at(recipe, start + i).bare == mine.syllable.bare
+      and mine.syllable.marks.all(mark => written_at(recipe, start + i).marks.has(mark))
   }
 
   claim passage_fit(typed, recipe, start) is some(:same | :fuller)
@@ -297,14 +313,14 @@ pub proof fn marks_may_be_left_out(typed: [Syllable], recipe: Recipe, start: Int
 // Nor is a passage lost because its writer left marks out, whichever they were, even if others
 // were left out of the phrase's other syllables. A letter that's typed with two competing marks,
 // which Vietnamese never has, is left out: to find just one would match it to the other.
-pub proof fn marks_may_be_unwritten(typed: [Syllable], recipe: Recipe, start: Int) {
+pub proof fn marks_may_be_unwritten(typed: [Term], recipe: Recipe, start: Int) {
   require 0 <= start <= recipe.size() - typed.size
   require every i in 1..typed.size { breaks_before(recipe, start + i) <= 1 }
-  require every mine in typed { not marks.has_competing_marks(mine) }
+  require every mine in typed { not marks.has_competing_marks(mine.syllable) }
   require every i, mine in typed {
-    written_at(recipe, start + i).bare == mine.bare
-      and (written_at(recipe, start + i).marks.all(mark => mine.marks.has(mark))
-        or mine.marks.all(mark => written_at(recipe, start + i).marks.has(mark)))
+    written_at(recipe, start + i).bare == mine.syllable.bare
+      and (written_at(recipe, start + i).marks.all(mark => mine.syllable.marks.has(mark))
+        or mine.syllable.marks.all(mark => written_at(recipe, start + i).marks.has(mark)))
   }
 
   claim passage_fit(typed, recipe, start) is not none

@@ -42,13 +42,22 @@ test "a loose accent is refused wherever it's put in any phrase" (before: Text, 
   }
 }
 
+const stops = ".!?…"
+
+test "a phrase knows which of its syllables follow a sentence's end" {
+  expect parse("…nho.cho ca, vao?!)\n1.5 kg.").map(term => term.follows_stop)
+    == [false, true, false, false, true, true, false]
+}
+
 test "all other punctuation is ignored in a phrase, and all of it is in a recipe" {
   for code in 0..0x3000 {
     c = Char.of(u32(code)) else panic("it's a character")
     if syllables.any_in("{c}") or syllables.is_mark(c) { continue }
     text = "{c}cá{c} {c}kho{c}"
     expect matches("cá kho", text).map(m => m.fit) == if c == '\n' { [] } else { [:same] }
-    if not loose_accents.contains("{c}") { expect parse(text) == parse("cá kho") }
+    if not loose_accents.contains("{c}") {
+      expect parse(text) == parse(if stops.contains("{c}") { "cá. kho" } else { "cá kho" })
+    }
   }
 }
 

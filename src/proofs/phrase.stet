@@ -12,6 +12,6 @@ proof fn fitting_passage_has_forms(phrase: Phrase, recipe: Recipe, start: Int) {
   )
 
   prove every i in 0..phrase.typed.size {
-    written_at(recipe, start + i).bare == phrase.typed[i].bare
+    written_at(recipe, start + i).bare == phrase.typed[i].syllable.bare
   }
 }
