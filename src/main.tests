@@ -141,6 +141,116 @@ test "an unmarked phrase is shown with its accented spellings" with scenarios {
   })
 }
 
+fn with_book_of_sentences(scene: fn()) {
+  scenarios.run(main, autostart: false, () => {
+    write_file(
+      "canh.txt",
+      "Canh chua\nĐổ nước vào nồi, nhớ cho me. Nếm lại.\nĐể lửa nhỏ. Cho cá vào.\n",
+    )
+    write_file(
+      "kho.txt",
+      "Kho lửa nhỏ.\nCho thêm tiêu, nhớ\ncho hành (lửa nhỏ), cho ớt\nRắc tiêu: xong 🍜 ăn nóng\n",
+    )
+    write_file("nua.txt", "con nhơ!) cho ít thôi, nhơ cho me\n")
+    write_file("tin.txt", "de lua nho.cho ca vao nhe, nho cho me\nngon chua?gui anh… gui ba nua\n")
+    expect run_command("add canh.txt kho.txt nua.txt tin.txt")
+      == CommandResult { stdout: "added canh\nadded kho\nadded nua\nadded tin\n" }
+    scene()
+  })
+}
+
+test "a match that runs past a sentence's end isn't listed, counted or suggested" with scenarios {
+  with_book_of_sentences(() => {
+    expect run_command("find nho cho") == CommandResult {
+      stdout: """
+        5 passages found:
+          canh:2: Đổ nước vào nồi, [nhớ cho] me. Nếm lại.
+          kho:2: Cho thêm tiêu, [nhớ cho] hành (lửa nhỏ), cho ớt
+          kho:3: cho hành (lửa [nhỏ), cho] ớt
+          nua:1: con nhơ!) cho ít thôi, [nhơ cho] me
+          tin:1: de lua nho.cho ca vao nhe, [nho cho] me
+
+        Spellings with more marks:
+          2  nhớ cho  (see canh:2)
+          1  nhỏ), cho  (see kho:3)
+          1  nhơ cho  (see nua:1)
+
+        """,
+    }
+
+    expect run_command("find nhớ cho -n 1") == CommandResult {
+      stdout: """
+        2 passages found:
+          canh:2: Đổ nước vào nồi, [nhớ cho] me. Nếm lại.
+          (1 not shown)
+
+        1 passage with some marks missing, so perhaps other words:
+          nua:1: con nhơ!) cho ít thôi, [nhơ cho] me
+
+        1 passage written without marks, so perhaps other words:
+          tin:1: de lua nho.cho ca vao nhe, [nho cho] me
+
+        """,
+    }
+
+    expect run_command("find lua nho cho") == CommandResult {
+      stdout: """
+        1 passage found:
+          kho:3: cho hành ([lửa nhỏ), cho] ớt
+
+        Spellings with more marks:
+          1  lửa nhỏ), cho  (see kho:3)
+
+        """,
+    }
+  })
+}
+
+test "a phrase that's only met across a sentence's end isn't found" with scenarios {
+  with_book_of_sentences(() => {
+    expect run_command(each("find chua gui", "find anh gui"))
+      == CommandResult { exit_code: 1, stderr: "recipes: no recipe has that phrase\n" }
+  })
+}
+
+test "a passage may cross other punctuation, and end where its sentence does" with scenarios {
+  with_book_of_sentences(() => {
+    expect run_command("find tieu xong an") == CommandResult {
+      stdout: """
+        1 passage found:
+          kho:4: Rắc [tiêu: xong 🍜 ăn] nóng
+
+        Spellings with more marks:
+          1  tiêu: xong 🍜 ăn  (see kho:4)
+
+        """,
+    }
+
+    expect run_command("find cho me.") == CommandResult {
+      stdout: """
+        3 passages found:
+          canh:2: Đổ nước vào nồi, nhớ [cho me]. Nếm lại.
+          nua:1: con nhơ!) cho ít thôi, nhơ [cho me]
+          tin:1: de lua nho.cho ca vao nhe, nho [cho me]
+
+        """,
+    }
+  })
+}
+
+test "a passage that's pasted with its sentence's end is still found" with scenarios {
+  with_book_of_sentences(() => {
+    expect run_command("find 'Để lửa nhỏ. Cho cá'").stdout == """
+      1 passage found:
+        canh:3: [Để lửa nhỏ. Cho cá] vào.
+
+      1 passage written without marks, so perhaps other words:
+        tin:1: [de lua nho.cho ca] vao nhe, nho cho me
+
+      """
+  })
+}
+
 table Word      | text: Str   | lower: Str {
   bo            | "bo"        | "bo"
   beef          | "bò"        | "bò"
@@ -518,6 +628,14 @@ test "a book from the first build has each of its lines found as a new book does
         expect found == run_command("-b new.book find '{line}'")
       }
     }
+  })
+}
+
+test "a search stops at a sentence's end in a book from the first build" with scenarios {
+  with_old_book(() => {
+    expect run_command("find tieu kho").exit_code == 1
+    expect run_command("find tieu. kho").stdout.contains("[tiêu. Kho]")
+    expect read_file_bytes("recipes.book") == copy old_book
   })
 }
 

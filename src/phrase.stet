@@ -52,6 +52,7 @@ pub type Phrase {
   pattern: List<u8>,        // its bare forms, as a recipe's stream would have them
   fits: List<List<Fit?>>,   // for each syllable, how it fits each spelling of its form
   line_breaks: List<Size>,  // how many each of the book's gaps has
+  stops: List<Bool>,        // whether each of those gaps ends a sentence
 }
   claim dense.is_whole(@pattern)
   claim dense.numbers_in(@pattern).size == @typed.size and @fits.size == @typed.size
@@ -88,7 +89,15 @@ pub fn Phrase.in_book(typed: Typed, book: Book) -> Phrase? {
     fits.push(book.forms[number].spellings.map(written => marks.fit(syllable, marks.read(written))))
   }
 
-  Phrase { typed, book, pattern, fits, line_breaks: book.gaps.map(gap => gap.count("\n")) }
+  line_breaks: List<Size> = book.gaps.map(gap => gap.count("\n"))
+  Phrase {
+    typed,
+    book,
+    pattern,
+    fits,
+    line_breaks,
+    stops: book.gaps.map(gap => ends_sentence(gap)),
+  }
 }
 
 // The syllables `start..end` of a recipe, which begin on `line`, counting from 1.
@@ -192,8 +201,13 @@ fn Phrase.fit_at(self, recipe: Recipe, start: Size) -> Fit? {
     invariant (adds_marks or keeps_marks)
       == any j in 0..i { not written_at(recipe, start + j).marks.is_empty() }
 
-    // A phrase may wrap onto the next line, but not run on into the next paragraph.
-    if i > 0 and @line_breaks[recipe.gaps[start + i]] > 1 { return none }
+    // A phrase may wrap onto the next line, but not run on into the next paragraph. It only runs on
+    // into the next sentence if it was typed that way.
+    if i > 0 {
+      gap = recipe.gaps[start + i]
+      if @line_breaks[gap] > 1 or (@stops[gap] and not @typed[i].follows_stop) { return none }
+    }
+
     match try fits[recipe.spellings[start + i]] {
       :same => if not @typed[i].syllable.marks.is_empty() { keeps_marks = true }
       :fuller => adds_marks = true

@@ -49,14 +49,30 @@ test "a phrase knows which of its syllables follow a sentence's end" {
     == [false, true, false, false, true, true, false]
 }
 
-test "all other punctuation is ignored in a phrase, and all of it is in a recipe" {
+test "a sentence ends at a stop, whatever else stands with it" {
+  gap = each("", " ", ")", "\r\n", "🍜\u{200b}") + each(".", "!", "?", "…") + each("", " ", "”, ")
+  text = "nhỏ{gap}Cho, nho{gap}cho, nhơ{gap}cho"
+  expect matches(each("nho cho", "nhỏ cho", "nhớ cho", "nho, cho", ".nho cho."), text).is_empty()
+}
+
+test "a phrase is found across the sentence ends that it's typed with, and no others" {
+  text = "Mua 1.5 kg. Để lửa nhỏ... Cho cá, nhớ cho me"
+  expect matches(text, text) == [Match { start: 0, end: 12, line: 1, fit: :same }]
+  expect matches("1.5 kg", text).map(m => m.start) == [1]
+  expect matches("nho… cho", text).map(m => m.start) == [6, 9]
+  expect matches(each("1 5 kg", "1 5. kg", "1.5 kg de", "lua. nho cho"), text).is_empty()
+}
+
+test "all other punctuation is ignored, in a phrase and in a recipe" {
   for code in 0..0x3000 {
     c = Char.of(u32(code)) else panic("it's a character")
     if syllables.any_in("{c}") or syllables.is_mark(c) { continue }
     text = "{c}cá{c} {c}kho{c}"
-    expect matches("cá kho", text).map(m => m.fit) == if c == '\n' { [] } else { [:same] }
+    is_stop = stops.contains("{c}")
+    expect matches("cá kho", text).map(m => m.fit)
+      == if c == '\n' or is_stop { [] } else { [:same] }
     if not loose_accents.contains("{c}") {
-      expect parse(text) == parse(if stops.contains("{c}") { "cá. kho" } else { "cá kho" })
+      expect parse(text) == parse(if is_stop { "cá. kho" } else { "cá kho" })
     }
   }
 }
@@ -90,18 +106,21 @@ table Word       | text: Str          | bare: Str | marks: Str {
   head           | "đầu"              | "dau"     | "daf"
 }
 
-table Gap   | text: Str | breaks: Int {
-  space     | " "       | 0
-  comma     | ", "      | 0
-  line      | "\r\n"    | 1
-  paragraph | "\n \n"   | 2
+table Gap   | text: Str | breaks: Int | is_stop: Bool {
+  space     | " "       | 0           | false
+  comma     | ", "      | 0           | false
+  line      | "\r\n"    | 1           | false
+  paragraph | "\n \n"   | 2           | false
+  stop      | "."       | 0           | true
+  stop_line | "…)\n"    | 1           | true
 }
 
-fn model_fit(typed: [Word], written: [(Gap, Word)]) -> Fit? {
+fn model_fit(typed: [(Gap, Word)], written: [(Gap, Word)]) -> Fit? {
   var lacks_marks = false, adds_marks = false
-  for i, mine in typed {
+  for i, (typed_gap, mine) in typed {
     (gap, theirs) = written[i]
     if mine.bare != theirs.bare or (i > 0 and gap.breaks > 1) { return none }
+    if i > 0 and gap.is_stop and not typed_gap.is_stop { return none }
     has_every_typed = mine.marks.bytes.all(mark => theirs.marks.bytes.has(mark))
     has_only_typed = theirs.marks.bytes.all(mark => mine.marks.bytes.has(mark))
     if not (has_every_typed or has_only_typed) { return none }
@@ -116,7 +135,7 @@ fn model_fit(typed: [Word], written: [(Gap, Word)]) -> Fit? {
   if written[..typed.size].any(((_, word)) => word.marks != "") { :partial } else { :unmarked }
 }
 
-fn model_matches(typed: [Word], written: [(Gap, Word)]) -> List<Match> {
+fn model_matches(typed: [(Gap, Word)], written: [(Gap, Word)]) -> List<Match> {
   var expected = List<Match>()
   for start in 0..written.size - typed.size + 1 {
     fit = model_fit(typed, written[start..]) else continue
@@ -131,11 +150,13 @@ fn text_of(written: [(Gap, Word)]) -> Text {
   written.map(((gap, word)) => "{gap.text}{word.text}").join("")
 }
 
-test "the matches are those of a plain model" (written: List<(Gap, Word)>, words: [Word; 3]) {
+test "the matches are those of a plain model" (
+  written: List<(Gap, Word)>,
+  words: [(Gap, Word); 3],
+) {
   for size in 1..=3 {
     typed = words[..size]
-    expect matches(typed.map(word => word.text).join(" "), text_of(written))
-      == model_matches(typed, written)
+    expect matches(text_of(typed), text_of(written)) == model_matches(typed, written)
   }
 }
 
@@ -162,7 +183,7 @@ fn renumbered(take small: Book, numbers: [u32]) -> Book {
 
 test "several recipes, whose forms take up to three bytes, are searched as the model is" (
   recipes: [List<(Gap, Word)>; 3],
-  words: [Word; 3],
+  words: [(Gap, Word); 3],
   numbering: Numbering,
 ) {
   texts = Map.of_pairs(List.filled_by(3, i => ("{2 - i}", text_of(recipes[2 - i]))))
@@ -183,7 +204,7 @@ test "several recipes, whose forms take up to three bytes, are searched as the m
       }
     }
 
-    typed = parse(words[..size].map(word => word.text).join(" "))
+    typed = parse(text_of(words[..size]))
     found = search.find(large, typed, sure.size + partial.size + unmarked.size)
     expect found.sure.shown.map(passage => copy passage.place) == sure
     expect found.partial.shown.map(passage => copy passage.place) == partial

@@ -16,6 +16,7 @@ import time
 import unicodedata
 
 TONES = "\u0300\u0301\u0303\u0309\u0323"
+STOP = "[.!?…]"
 SUGGESTION = r" +([\d,]+)  (.*)  \(see (r\d+):(\d+)\)"
 rng = random.Random(1)
 
@@ -63,22 +64,28 @@ def make_recipes(count):
             line = rng.choices(words, cum_weights=weights, k=rng.randint(3, 20))
             if number % 4 == 0:
                 line = [unmarked[word] for word in line]
-            lines.append(" ".join(line).capitalize() + rng.choice([".\n", "\r\n", ".\n\n", ", "]))
+            ending = rng.choice([".\n", "\r\n", ".\n\n", ", ", rng.choice(["! ", "?", "…) "])])
+            lines.append(" ".join(line).capitalize() + ending)
         text = "".join(lines)
         recipes[f"r{number:05}"] = unicodedata.normalize("NFD", text) if number % 7 == 0 else text
     return words, recipes
 
 
+def stops_in(text):
+    """Returns the positions of the syllables that have a sentence's end after them."""
+    return {i for i, gap in enumerate(re.findall(r"\w(\W+)", text)) if re.search(STOP, gap)}
+
+
 def plain_search(phrase, recipes, apart):
     """Returns the places of the sure, the half-marked and the unmarked passages, and the
     spellings in order, each with its count and its first place."""
-    typed = [take_apart(word) for word in phrase.split()]
+    typed = [take_apart(word) for word in re.findall(r"\w+", phrase)]
     words = ["|".join(word for word in apart if apart[word][0] == bare) for bare, _ in typed]
     pattern = re.compile(r"\b(?=(" + r"\W+".join(f"(?:{each})" for each in words) + r")\b)")
     sure, partial, unmarked, spellings = [], [], [], collections.defaultdict(list)
     for name, text in recipes.items():
         for found in pattern.finditer(text):
-            if "\n\n" in found[1]:
+            if "\n\n" in found[1] or not stops_in(found[1]) <= stops_in(phrase):
                 continue
             pairs = [(t[1], apart[w][1]) for t, w in zip(typed, re.findall(r"\w+", found[1]))]
             place = (name, str(1 + text.count("\n", 0, found.start())))
@@ -94,9 +101,9 @@ def plain_search(phrase, recipes, apart):
     return sure, partial, unmarked, sorted(rows, key=lambda row: -row[1])
 
 
-def printed_search(phrase, timed):
+def printed_search(phrase, code, timed):
     sure, partial, unmarked, spellings = [], [], [], []
-    for section in run("find", phrase, timed=timed).split("\n\n"):
+    for section in run("find", phrase, code=code, timed=timed).split("\n\n"):
         heading, _, rows = section.partition("\n")
         if heading.startswith("Spellings"):
             for row in rows.splitlines():
@@ -121,28 +128,37 @@ def check_search(phrase, recipes, apart, timed):
     on each d, which is one more than some of its passages have."""
     toneless = nfc(re.sub(f"[{TONES}]", "", unicodedata.normalize("NFD", phrase)))
     for typed in dict.fromkeys([phrase, toneless, take_apart(phrase)[0], phrase.replace("d", "đ")]):
-        printed = printed_search(typed, timed)
-        assert printed == plain_search(typed, recipes, apart), typed
+        expected = plain_search(typed, recipes, apart)
+        printed = printed_search(typed, 0 if any(expected) else 1, timed)
+        assert printed == expected, typed
         for spelling, _, place in printed[3][:1] + printed[3][1:][-1:]:
             check_opens(spelling, *place)
 
 
 def check_drawn_phrases(recipes, apart):
-    """Searches for phrases of two to five syllables that are cut from the recipes."""
+    """Searches for phrases of two to five syllables that are cut from the recipes. One that
+    runs past a sentence's end is typed both with its punctuation and without."""
     bare = {
         name: " ".join(apart[word][0] for word in re.findall(r"\w+", text))
         for name, text in recipes.items()
     }
+    crossing = 0
     for name in rng.sample(list(recipes), 150):
-        written = re.findall(r"\w+", rng.choice(recipes[name].strip().split("\n\n")))
+        written = re.findall(r"\w+\W*", rng.choice(recipes[name].strip().split("\n\n")))
         size = min(rng.randint(2, 5), len(written))
         start = rng.choice([0, len(written) - size, rng.randint(0, len(written) - size)])
-        phrase = " ".join(written[start : start + size])
+        pasted = "".join(written[start : start + size])
+        phrase = " ".join(re.findall(r"\w+", pasted))
 
         # The plain scan is slow, so it only gets the recipes that have the phrase's letters.
         letters = take_apart(phrase)[0]
         likely = {other: text for other, text in recipes.items() if letters in bare[other]}
         check_search(phrase, likely, apart, timed=False)
+        if re.search(STOP + r"\W*\w", pasted):
+            crossing += 1
+            assert plain_search(pasted, likely, apart)[0]
+            check_search(pasted, likely, apart, timed=False)
+    assert crossing > 0
 
 
 def stretches_of(text):
@@ -274,7 +290,9 @@ check_collection(int(sys.argv[1]) if len(sys.argv) > 1 else 2000)
 check_repetitive_draft()
 check_shape("one-line", "phở bò " * 200_000, "bo pho", "199,999 passages found")
 check_shape("one-word", "ở" * 1_000_000 + " bò", "bo", "1 passage found")
-check_shape("one-gap", "bò" + "." * 3_000_000 + "bò", "bo bo", "1 passage found")
+check_shape("one-gap", "bò" + "," * 3_000_000 + "bò", "bo bo", "1 passage found")
+check_shape("one-stop", "bò" + "." * 3_000_000 + "bò", "bo. bo", "1 passage found")
+run("--book", "one-stop.book", "find", "bo bo", code=1)
 check_shape("many-marks", "a" + "\u0301\u0323" * 100_000, "á", "1 passage found")
 check_shape("many-forms", " ".join(map(str, range(300_000))), "299998 299999", "1 passage found")
 # Each number there is its own form's number. These are at the ends of each length of code.
