@@ -43,7 +43,15 @@ fn refuse_marks(gap: Str) {
 // since messages often have "ngon^^" or "ngon~".
 fn is_loose_accent(c: Char) -> Bool { c is '´' | '`' | '˜' | '˘' }
 
-fn ends_sentence(gap: Str) -> Bool { gap.chars.any(c => c is '.' | '!' | '?' | '…') }
+fn ends_sentence(gap: Str) -> Bool {
+  claim result == has_stop(gap)
+
+  gap.chars.any(c => c is '.' | '!' | '?' | '…')
+}
+
+spec fn has_stop(gap: Str) -> Bool {
+  gap.chars.has('.') or gap.chars.has('!') or gap.chars.has('?') or gap.chars.has('…')
+}
 
 // A phrase in the terms of one book.
 pub type Phrase {
@@ -61,6 +69,8 @@ pub type Phrase {
   }
   claim @line_breaks.size == @book.gaps.size
   claim every i, gap in @book.gaps { @line_breaks[i] == gap.count("\n") }
+  claim @stops.size == @book.gaps.size
+  claim every i, gap in @book.gaps { @stops[i] == has_stop(gap) }
 
 spec fn is_table_for(fits: [Fit?], typed: Syllable, form: Form) -> Bool {
   form.bare == typed.bare
@@ -188,8 +198,8 @@ fn Phrase.fit_at(self, recipe: Recipe, start: Size) -> Fit? {
       marks.fit(@typed[j].syllable, written_at(recipe, start + j)) is not none
     }
 
-    // The syllables so far are in one paragraph, as `passage_fit` asks.
-    invariant every j in 1..i { breaks_before(recipe, start + j) <= 1 }
+    // Nothing has cut the phrase off so far, as `passage_fit` asks.
+    invariant every j in 1..i { may_cross(@typed[j], recipe, start + j) }
     invariant adds_marks == any j in 0..i {
       marks.fit(@typed[j].syllable, written_at(recipe, start + j)) == :fuller
     }
@@ -230,7 +240,7 @@ fn Phrase.fit_at(self, recipe: Recipe, start: Size) -> Fit? {
 // in that place, and knows nothing of forms or codes.
 pub spec fn passage_fit(typed: [Term], recipe: Recipe, start: Int) -> Fit? {
   if start < 0 or start + typed.size > recipe.size() { return none }
-  if any i in 1..typed.size { breaks_before(recipe, start + i) > 1 } { return none }
+  if any i in 1..typed.size { not may_cross(typed[i], recipe, start + i) } { return none }
   if every i, mine in typed {
     marks.fit(mine.syllable, written_at(recipe, start + i)) == :same
   } {
@@ -255,6 +265,15 @@ pub spec fn passage_fit(typed: [Term], recipe: Recipe, start: Int) -> Fit? {
   }
 
   none
+}
+
+// Whether a passage may go on to the syllable at `at`, for which `next` was typed.
+pub spec fn may_cross(next: Term, recipe: Recipe, at: Int) -> Bool {
+  breaks_before(recipe, at) <= 1 and (next.follows_stop or not has_stop_before(recipe, at))
+}
+
+pub spec fn has_stop_before(recipe: Recipe, at: Int) -> Bool {
+  0 <= at <= recipe.size() and has_stop(recipe.gap_before(at))
 }
 
 pub spec fn written_at(recipe: Recipe, at: Int) -> Syllable {
@@ -312,10 +331,22 @@ pub proof fn no_mark_is_mistaken(typed: [Term], recipe: Recipe, start: Int) {
   }
 }
 
-// A passage within one paragraph is a sure match, however many of its marks are left out.
+// Words that only meet across a sentence's end are never a passage, of any sort.
+pub proof fn no_chance_meeting(typed: [Term], recipe: Recipe, start: Int) {
+  require passage_fit(typed, recipe, start) is not none
+
+  claim every i in 1..typed.size {
+    if any c in recipe.gap_before(start + i).chars { c is '.' | '!' | '?' | '…' } {
+      typed[i].follows_stop
+    }
+  }
+}
+
+// A passage within one paragraph is a sure match, however many of its marks are left out, so long
+// as any sentence's end in it was typed too.
 pub proof fn marks_may_be_left_out(typed: [Term], recipe: Recipe, start: Int) {
   require 0 <= start <= recipe.size() - typed.size
-  require every i in 1..typed.size { breaks_before(recipe, start + i) <= 1 }
+  require every i in 1..typed.size { may_cross(typed[i], recipe, start + i) }
   require every i, mine in typed {
     written_at(recipe, start + i).bare == mine.syllable.bare
       and mine.syllable.marks.all(mark => written_at(recipe, start + i).marks.has(mark))
@@ -329,7 +360,7 @@ pub proof fn marks_may_be_left_out(typed: [Term], recipe: Recipe, start: Int) {
 // which Vietnamese never has, is left out: to find just one would match it to the other.
 pub proof fn marks_may_be_unwritten(typed: [Term], recipe: Recipe, start: Int) {
   require 0 <= start <= recipe.size() - typed.size
-  require every i in 1..typed.size { breaks_before(recipe, start + i) <= 1 }
+  require every i in 1..typed.size { may_cross(typed[i], recipe, start + i) }
   require every mine in typed { not marks.has_competing_marks(mine.syllable) }
   require every i, mine in typed {
     written_at(recipe, start + i).bare == mine.syllable.bare
