@@ -18,6 +18,10 @@ test "a winner that adds no mark leaves the syllable just as it was written" {
   expect drafted(mine, "hoà kho") == mine
 }
 
+test "the same tone twice in one run of vowels counts as one" {
+  expect drafted("núóc", "nước") == "nước" and drafted("hòà", "hòa") == "hòà"
+}
+
 test "with no winner, shorter stretches aren't tried" {
   other = "cá kho, cà kho\n" + "cá\n".repeat(20)
   expect drafted("ca kho, ca", other) == "ca kho, cá"
