@@ -38,6 +38,8 @@ Each mark that you remember narrows the search. Passages that lack some of your 
     Nướng cá khô rồi xé nhỏ. Bào xoài xanh thành sợi.
     Hoà đường với nước mắm, trộn đều, rắc mè rang lên trên.
 
+**A search stops at the end of a sentence,** which is wherever `.`, `!`, `?` or `…` stands between two syllables, with or without a space. So `nho cho` finds `nhớ cho`, and `lửa nhỏ. Cho cá` isn't listed, counted or suggested. To search past a sentence's end, type one in the same place, as in `nho. cho` or `1.5 kg`. A search also stops at a line that has no syllables. It goes on across any other punctuation or emoji, and onto the next line.
+
 `draft` prints a whole recipe with its missing marks put in, taken from your other recipes. The book isn't changed.
 
     $ ./recipes draft tin-nhan
@@ -93,6 +95,7 @@ The proofs cover calls that finish, so they don't rule out a panic or running ou
 **Proved of searching one recipe** (src/phrase.stet and src/dense.stet):
 - Each typed syllable is compared with the one that's written in its place, and no mark in a phrase is matched to a different mark. A sure passage counts as having more marks just when one of its syllables does.
 - Each passage is of one sort. A sure one has every typed mark, and an unmarked one has no marks at all. A half-marked one has some mark and lacks a typed one, and each of its syllables has every typed mark or only typed marks.
+- No passage of any sort runs past a `.`, `!`, `?` or `…`, unless the phrase has a sentence's end in the same place. Nothing else cuts one off but a line that has no syllables. Finding the sentence ends in what you typed is only tested.
 - A passage isn't lost because its writer left marks out, unless you type two tones, or two other marks, on one letter.
 - Only a sure passage that has more marks is counted for a suggestion.
 - Searching the compressed bytes gives every passage that fits, however many of its marks are left out, and no other. Each comes once, in order, with the number of the line that it starts on. That none is missed relies on the check of the word list below. That a recipe was stored with the syllables that splitting it gives is only tested.
