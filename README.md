@@ -83,32 +83,34 @@ Each syllable is the number of its bare form, such as `pho`, which takes one byt
 On a made-up collection of 109 MB, a syllable takes 10.4 bits and its accents and capitals 2.5, and the book is 31% of the text's size. On four cores, searching it takes from 0.06 s to about 0.2 s, and 0.8 s to print every passage of its commonest word. A change packs the whole book again, which at that size takes about 2 s and 450 MB. A draft of 5,000 syllables takes about 2 s at that size, and 0.15 s against 2,000 recipes. A book of just a few recipes is larger than they are, because of its word list.
 
 ## How far to trust it
-The proofs cover calls that finish, so they don't rule out a panic or running out of memory.
+The proofs cover calls that finish, so they don't rule out a panic or running out of memory. They also rely on two jobs that are only tested: telling which characters are letters, marks and punctuation, and printing the answers.
 
 **Proved of a syllable,** once it's taken apart into letters and marks (src/marks.stet):
 - A typed syllable only matches one with the same letters, and a typed mark is never matched to a different mark.
-- In a sure match, the written syllable has every typed mark, though a tone may be on another vowel of the same run. Any other match lacks a typed mark, and has no mark that wasn't typed.
-- Leaving out some or all of a syllable's marks still finds it.
-- A sure match counts as having more marks, which is what makes it a suggestion, only if it has one that wasn't typed. Otherwise each of its marks was typed.
+- A *sure* match has every mark that you typed, though a tone may be on another vowel of the same run of vowels. Any other match lacks a typed mark, and has no mark that wasn't typed.
+- If you type only marks that the written syllable has, or none, it's a sure match.
+- A sure match counts as having *more marks* just when it has one that you didn't type.
 - Syllables that differ only in which vowel of a run has the tone, as `hoà` and `hòa` do, find each other, and neither counts as having more marks.
 
 **Proved of searching one recipe** (src/phrase.stet and src/dense.stet):
-- Each typed syllable is compared with the one that's written in its place, and no mark in a phrase is matched to a different mark. A sure passage counts as having more marks just when one of its syllables does.
-- Each passage is of one sort. A sure one has every typed mark, and an unmarked one has no marks at all. A half-marked one has some mark and lacks a typed one, and each of its syllables has every typed mark or only typed marks.
+- Each typed syllable is compared with the one that's written in its place, and no mark in a phrase is matched to a different mark.
+- Each passage is of one sort. A sure one, which `find` lists first, has every typed mark. An unmarked one has no marks at all. A half-marked one has some mark and lacks a typed one, and each of its syllables has every typed mark or only typed marks.
 - No passage of any sort runs past a `.`, `!`, `?` or `…`, unless the phrase has a sentence's end in the same place. Nothing else cuts one off but a line that has no syllables. Finding the sentence ends in what you typed is only tested.
-- A passage isn't lost because its writer left marks out, unless you type two tones, or two other marks, on one letter.
-- Only a sure passage that has more marks is counted for a suggestion.
-- Searching the compressed bytes gives every passage that fits, however many of its marks are left out, and no other. Each comes once, in order, with the number of the line that it starts on. That none is missed relies on the check of the word list below. That a recipe was stored with the syllables that splitting it gives is only tested.
+- Short of those stops, a passage is found if each of its syllables has every mark that you typed for it, or only marks that you typed. The one exception is a letter that you type with two tones, or two other marks. **If you and the writer each left out a different mark of one syllable, it's missed:** `măm` is found by `mắm` and by `mam`, but not by `mám`.
+- Only a sure passage in which some syllable has more marks is counted for a suggestion.
+- Searching the compressed bytes gives every passage that meets these rules, and no other. Each comes once, in order, with the number of the line that it starts on. That none is missed relies on the check of the word list below. That each recipe is stored as the right syllables is only tested.
 
 **Proved of storing recipes:**
-- Three steps of packing each read back, whatever they're given: splitting a text into syllables, the code for bare forms, and the Huffman code down to its bytes.
-- The step behind `show --line N` gives all of a text from the start of that line on.
-- The book that `add` or `remove` saves has that change, and every other recipe just as the old file had it. Adding never writes over a different text without being told to, and a recipe that has a syllable is never replaced by a text that has none. Which characters make a syllable is only tested. Reading your files and options into a change is only tested, and so is that a fair change goes through.
-- Only one function writes to a file. It only saves a book that has passed the checks below, and never over a file whose checksum is wrong.
+- Three steps of packing lose nothing, whatever they're given: splitting a text into syllables, the code for bare forms, and the Huffman code that accents and punctuation use.
+- Cutting a text for `show --line N` keeps all of it from the start of that line on.
+- The book that `add` or `remove` saves has that change, and every other recipe just as the old file had it. Reading your files and options is only tested, and so is that a change which should be allowed goes through.
+- Adding never writes over a different text without being told to, and a recipe that has a syllable is never replaced by a text that has none.
+- A book is only saved once it has passed the checks below, and never over a file whose checksum is wrong.
 
 **Proved of a draft** (src/draft.stet):
-- It's the recipe byte for byte, but for the syllables that it respells. Once it's taken apart, each of those has the same letters, every written mark and some mark besides, though a tone may be on another vowel of its run. That relies on a check, made on every respelled syllable, that it came out with just the winner's letters and marks. That it keeps its capitals and invisible characters is only tested.
-- The spelling that's ranked first wins just if it has four fifths of the votes. Finding, counting and ranking the votes is only tested.
+- It's the recipe byte for byte, but for the syllables that it respells.
+- A respelled syllable keeps its letters and marks, and gains a mark, though its tone may move to another vowel of its run. This relies on a check of each one as the draft is made, which would stop the program if it failed. Keeping capitals and invisible characters is only tested.
+- The leading spelling wins if it has at least four fifths of the votes, and otherwise none does. Finding, counting and ranking the votes, and giving each syllable its own winner, is only tested.
 - Drafting writes to no file.
 
 **Checked on every change,** before the new book is saved: it's unpacked and each recipe is compared byte for byte with its text, and its word list has to have each spelling under its own bare form, and no form twice. **Checked on every run:** the book's checksum, but not its word list, so a book from another build may hide a passage until it's next changed.
@@ -117,8 +119,8 @@ The proofs cover calls that finish, so they don't rule out a panic or running ou
 - Taking a phrase and its syllables apart, and which marks are tones. Every Vietnamese vowel is tried against every other, and each tone on each vowel of a run. Emoji and invisible characters are tried in and around syllables, and loose accents anywhere in a phrase.
 - Which names are accepted, and which recipe a name opens.
 - Gathering the matches of all the recipes under their sorts, counting the suggestions, and printing them. They're compared with plain models, on forms of up to three bytes. One model is in Python, and searches 2,000 recipes for about 150 phrases, each with and without its marks.
-- That each place that `find` prints opens by `show NAME --line N`, with its passage or spelling on the first line.
+- That each place that `find` prints opens by `show NAME --line N`, with its passage or spelling starting on the first line.
 - A draft's votes, their counts and their places, and what `--why` prints. They're compared with two plain models. One is in Python, and drafts 5,000 syllables against 2,000 recipes.
-- The word lists and the file that join those three steps, so that packing as a whole works for any text, and that `show` prints what was stored.
+- That packing as a whole, with its word lists and its file, works for any text, and that `show` prints what was stored.
 - That a book which the first build saved still reads back and can be searched (test/old_book).
 - That a crash, a power cut or a second run leaves the book whole, and that a damaged book is reported.
