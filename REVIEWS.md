@@ -37,3 +37,38 @@ I saw each of these. They follow the written rules or a gap that's named, but co
 - A recipe of every Unicode character, which read back. Drafts of words with the letters, marks and digits of other scripts, none of which panicked.
 - 8,000 recipes, with a 4 MB cookbook, a 5 MB line and pictures pasted as base64. No search took over 0.3 s. Drafting those large texts took up to 6 s and 1.3 GB.
 - 40 runs that added, removed and searched at once, some through a link. 60 adds that were killed at random times, and one that hit a limit on file size. A book that's cut short, empty, a folder or a dangling link, and piping `show` and `draft` into `add`.
+
+## 2027-01-09, a second review, at 1999b6f
+I looked where the review above didn't, and found one more small bug. The code hasn't changed since that review, so its findings stand.
+
+### Bug
+1. **The loose circumflex `ˆ` (U+02C6) is taken for a letter, so it hides the word that it touches.** A Mac's circumflex key gives it when it misses its letter, as its tilde key gives `˜`.
+   - Input:
+
+         echo 'Phở ngonˆˆ' | recipes add - --name pho
+         recipes find pho ngon
+         echo 'ˆˆ' | recipes add - --name pho --replace
+         recipes show pho
+
+   - Right: `find` lists `[Phở ngon]ˆˆ`, and the second `add` is refused as empty. NOTES.md says that loose accents other than the four refused ones are punctuation, and its rules 3 and 7 then apply. `^^` and `˜˜` do work that way.
+   - Seen: "no recipe has that phrase", and exit code 1. The second `add` succeeds, and the recipe is then just `ˆˆ`. In a phrase, `phoˆ` is neither refused like `pho˜` nor searched like `pho¨`, and finds nothing. `ˇ`, `ˊ`, `ˋ` and the apostrophe `ʼ` (U+02BC) hide a word too.
+
+### For the owner to decide
+I saw each of these. They follow the written rules, but could hurt.
+1. **A half-marked line keeps a mark out of a draft, and `--why` doesn't say so.** With `nuoc mắm` in one recipe and `Pha nước, mắm, đường` in another, `them nuoc mam` becomes `them nuoc mắm`, and `--why` has no line for `nuoc`. A sender's name does the same: `Mẹ Hoà: nuoc mam` counts as careful, and votes for no marks.
+2. **A fully marked line may not count as careful.** `1/2 kg thịt` and `Canh chua cá` give no votes, and nor does the pasted message `[09/01/2027, 12:55:01] Mẹ: Nêm nước mắm cho vừa ăn`. So `--why` says `thit ? not found`, while `find thit` suggests `thịt`.
+3. **Two ways of placing a tone split a draft's vote.** With `hòa tan` and `hoà tan` in the book, `hoa tan` stays unmarked, though both are the same word.
+4. **Copies of a recipe outvote the rest.** `nho` is disputed between one `nhỏ` and one `nhớ`. Save the first recipe under three more names, and it becomes `nhỏ`, "4 of 5".
+5. **Chance meetings remain where a line has no full stop.** `Làm sạch cá` above `Kho gừng` is counted for `cá kho`, and is shown with no sign of the break. The list items `- Nước` and `- Mắm tôm` suggest `nước - mắm`.
+6. **Only a line feed ends a line.** A text whose lines end in a carriage return alone, or in U+2028, is all line 1, and a search runs across its blank lines.
+7. **`recipes add *` advises a step that would ruin the book.** Once the folder has one, it says "recipes.book isn't UTF-8 text. Save it as UTF-8 first". After converting it with `iconv`, it "isn't a recipe book".
+8. **An RTF or HTML file is added with no warning, and its marked words may not be found.** `pho bo` misses `Ph&#7903; b&ograve;`, and RTF's `Ph\uc0\u7903  b\'f2`.
+9. **A passage shows `�` for a direction mark,** such as the U+200E that chat exports have, so a sound recipe looks damaged. `draft --why` prints one that's inside a syllable as it is.
+10. **More names pass for others,** like the first bug above. `pho` followed by a blank Braille cell (U+2800) is accepted beside `pho`, and `Ðậu` beside `Đậu`.
+
+### Tried, with no fault found
+- 3,000 adds, replacements, removals and shows against a model, with names in both Unicode forms, `--line`, `list` and the written size in `stats`.
+- Drafts of 3,444 letters that have a case or a decomposition, against sources in five casings. None panicked or changed a letter.
+- The command line: each way to give `--book`, numbers out of range, words and names that start with a dash, and names that aren't UTF-8. Closed and non-blocking standard streams.
+- A book with a bit flipped in each byte in turn, doubled or zeroed. One that's emptied of recipes, a pipe, private, or has a 255-byte name. One that's replaced during an add, and an add that's interrupted, or suspended while another waits.
+- A recipe of 320 MB, which took 4 s to add and read back exactly. One of 1.2 million different words, searched at each change in the length of their code. The same answers on one core as on four.
