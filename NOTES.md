@@ -1,7 +1,7 @@
 # Notes
 
 ## Open questions about the spec
-- **Should a search stop at a sentence's end that I typed myself?** The ticket leaves out every match that runs past one, but then `1.5 kg`, or a pasted `lửa nhỏ. Cho cá`, couldn't be found where it's written, against rule 3. So a match may pass a sentence's end just where the phrase has one too.
+None.
 
 ## What must always hold
 1. Every recipe reads back exactly as it was written, byte for byte.
