@@ -479,6 +479,20 @@ test "a recipe is only written over on request" with scenarios {
   })
 }
 
+test "files with no extension keep their whole names" with scenarios {
+  with_tool(() => {
+    write_file("1. Phở bò", pho)
+    write_file("1. Bún chả", "Bún chả\n")
+    write_file("2. Cá kho v1.5", "Cá kho\n")
+    write_file("3. tin.MD", message)
+    expect run_command("add '1. Phở bò'") == CommandResult { stdout: "added 1. Phở bò\n" }
+    expect run_command("add '1. Bún chả' '2. Cá kho v1.5' '3. tin.MD' {each("", "--replace")}")
+      == CommandResult { stdout: "added 1. Bún chả\nadded 2. Cá kho v1.5\nadded 3. tin\n" }
+    expect run_command("list").stdout == "1. Bún chả\n1. Phở bò\n2. Cá kho v1.5\n3. tin\nphở\n"
+    expect run_command("show '1. Phở bò'") == CommandResult { stdout: pho }
+  })
+}
+
 fn refused_as_empty(name: Str) -> CommandResult {
   refused(
     "there's already a recipe named {name}, and even --replace won't swap it for an empty text"
