@@ -35,7 +35,7 @@ None.
 - A recipe that isn't UTF-8 is refused, since it couldn't be searched. If one file of an `add` is refused, none is added.
 - A text that has no syllables may go under a new name, or replace another like it. Over a recipe that has one, it's refused as empty, with or without `--replace`. A digit is a syllable, and an emoji isn't.
 - Adding the same text under the same name again succeeds, and changes nothing.
-- A recipe's name is its file's without the extension, and has to be one line of visible text, with only plain spaces and none at either end. `show` and `draft` accept a name with fewer marks or other capitals if only one recipe fits. `remove` needs the exact name.
+- A recipe's name has to be one line of visible text, with only plain spaces and none at either end. `show` and `draft` accept a name with fewer marks or other capitals if only one recipe fits. `remove` needs the exact name.
 - In a draft, a stretch is one to three syllables in a row on one line, with only white space and invisible characters between them, or nothing, as in `2muỗng`. A line is careful if at least half of its syllables have a mark, and digits count as syllables.
 - A source for a stretch is a sure match for it that's a stretch on a careful line of another recipe. It needn't have more marks.
 - A syllable's votes are the syllables in its place in the sources of its longest stretches that have any. Each written syllable votes once, and spellings are told apart and ranked as suggestions are. Marks that the draft adds never affect a vote.

@@ -68,11 +68,14 @@ Each syllable is looked up with its neighbors, in the longest stretches of up to
 
 The book is `recipes.book` in the current folder, or the file that `--book` names. The exit code is 1 if a search finds nothing, and 2 if a command is refused or fails.
 
+A recipe is named after its file, without the extension. What follows the last dot is an extension only if it's an ASCII letter and then any ASCII letters or digits. So `pho.txt` and `pho.MD` give `pho`, while `1. Phở bò`, `Cá kho v1.5` and `.pho` stay whole.
+
 A phrase is refused if it has an accent that missed its letter: `´`, `` ` ``, `˜` or `˘`. In a recipe those are punctuation, as the plain `^` and `~` are everywhere.
 
 An empty text, or one with no letters or digits, never replaces a recipe that has words, so a pipe that gives nothing can't wipe one out. **Any other replacement has no undo,** even if the text was cut short.
 
 ## Limits
+- The end of a file's name may pass for an extension, so `Bún bò TP.HCM` is added as `Bún bò TP`. Use `--name` to keep all of it.
 - Telex and VNI aren't understood, so `mef` and `me2` don't find `mè`.
 - `Ð`, for `Đ`, is the only look-alike that's found. `pho bo` misses a title in fancy letters such as `𝐏𝐡𝐨̛̉ 𝐛𝐨̀`, and `180°C` misses `180ºC`.
 - A search doesn't pack an older book again, so one from an earlier build may still break its syllables at invisible characters. The next `add` or `remove` does, even an `add` of the same text.
@@ -117,7 +120,7 @@ The proofs cover calls that finish, so they don't rule out a panic or running ou
 
 **Only tested:**
 - Taking a phrase and its syllables apart, and which marks are tones. Every Vietnamese vowel is tried against every other, and each tone on each vowel of a run. Emoji and invisible characters are tried in and around syllables, and loose accents anywhere in a phrase.
-- Which names are accepted, and which recipe a name opens.
+- Which name a file gives, which names are accepted, and which recipe a name opens.
 - Gathering the matches of all the recipes under their sorts, counting the suggestions, and printing them. They're compared with plain models, on forms of up to three bytes. One model is in Python, and searches 2,000 recipes for about 150 phrases, each with and without its marks.
 - That each place that `find` prints opens by `show NAME --line N`, with its passage or spelling starting on the first line.
 - A draft's votes, their counts and their places, and what `--why` prints. They're compared with two plain models. One is in Python, and drafts 5,000 syllables against 2,000 recipes.

@@ -30,8 +30,14 @@ fn hides_something(grapheme: Str) -> Bool {
 // Returns a file's name without its folder or its extension.
 pub fn file_stem(path: Str) -> Str {
   file_name = path.cut_last('/').1 else path
-  (stem, extension) = file_name.cut_last('.')
-  if extension is none or stem.is_empty() { file_name } else { stem }
+  (stem, some(ending)) = file_name.cut_last('.') else return file_name
+  if is_extension(ending) and not stem.is_empty() { stem } else { file_name }
+}
+
+// Anything else after a dot is part of the name, as in "1. Phở bò" or "Cá kho v1.5".
+fn is_extension(ending: [u8]) -> Bool {
+  [first, ..] = ending else return false
+  first.is_letter() and ending.all(byte => byte.is_letter() or byte.is_digit())
 }
 
 // Returns the name that was typed if it's there, and otherwise each one that has its letters and
@@ -152,6 +158,10 @@ test file_stem {
   "mẹ/v1.2/bún bò.v2.txt" => "bún bò.v2"
   "a.b/pho"               => "pho"
   ".pho"                  => ".pho"
+  "pho.MD"                => "pho"
+  "1. Phở bò"             => "1. Phở bò"
+  "Cá kho v1.5"           => "Cá kho v1.5"
+  "Bún bò TP.HCM"         => "Bún bò TP"
 }
 
 test name_from {
