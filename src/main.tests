@@ -563,11 +563,22 @@ test "stats accounts for the book's bytes" with scenarios {
 test "what can't be added is refused" with scenarios {
   with_tool(() => {
     expect run_command("add nothing") == refused("nothing: no such file or folder")
-    expect run_command("add recipes.book")
-      == refused("recipes.book isn't UTF-8 text. Save it as UTF-8 first")
+    write_file("old.txt", [0x62, 0xf2])  // This is "bò" in Windows-1258.
+    expect run_command("add old.txt") == refused("old.txt isn't UTF-8 text. Save it as UTF-8 first")
     expect run_command("add -") == refused("a recipe from standard input needs a --name")
     expect run_command("add message.txt --name ' '")
       == refused("message.txt needs a --name that's one line of visible text")
+  })
+}
+
+fn refused_as_book(file: Str) -> CommandResult {
+  refused("{file} is a recipe book, not a recipe. Leave it out")
+}
+
+test "adding all of the book's folder says to leave the book out" with scenarios {
+  with_tool(() => {
+    expect run_command("add message.txt phở.txt recipes.book") == refused_as_book("recipes.book")
+    expect run_command("list").stdout == "phở\n"
   })
 }
 
