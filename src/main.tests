@@ -582,6 +582,27 @@ test "adding all of the book's folder says to leave the book out" with scenarios
   })
 }
 
+// The book is whole, or damaged anywhere after the four bytes that it begins with. Of its files'
+// names, one is a recipe's, one is another file's, and one would be refused.
+test "whatever begins as a book does is refused as one, under any name" (kept: u8, tail: List<u8>)
+    with scenarios {
+  with_tool(() => {
+    saved = read_file_bytes("recipes.book") else panic("the book was saved")
+    for input in [saved, concat([saved.first_items(4 + Int(kept)), tail])] {
+      for file in ["backup", "phở.txt", "message.bak", "copy .book"] {
+        write_file(file, input)
+        for arguments in ["'{file}' message.txt", "message.txt '{file}' --replace"] {
+          expect run_command("add {arguments}") == refused_as_book(file)
+        }
+      }
+
+      expect run_command("add - --name phở --replace", input: input) == refused_as_book("-")
+    }
+
+    expect read_file_bytes("recipes.book") == saved
+  })
+}
+
 test "a name that would pass for another, or for none, is refused" with scenarios {
   with_tool(() => {
     name = each("phở\u{200b}", "ph\u{ad}ở", "\u{200b}", "phở ")
