@@ -33,6 +33,7 @@ None.
 - A suggestion has every mark that was typed and at least one more. It's the passage's own visible text with its punctuation, in lower case, and with a line break shown as a space. The commonest comes first, with its first passage.
 - A phrase is refused if it has no letters or digits, has a mark with no letter, or isn't UTF-8. Only the four loose accents that README.md names are refused. Others, such as `｀` and `¨`, are punctuation.
 - A recipe that isn't UTF-8 is refused, since it couldn't be searched. If one file of an `add` is refused, none is added.
+- An input that begins with a book's first four bytes is refused as a book, whatever its name and whatever follows them. Only standard input has its name checked before it's read, so that nothing is typed in vain.
 - A text that has no syllables may go under a new name, or replace another like it. Over a recipe that has one, it's refused as empty, with or without `--replace`. A digit is a syllable, and an emoji isn't.
 - Adding the same text under the same name again succeeds, and changes nothing.
 - A recipe's name has to be one line of visible text, with only plain spaces and none at either end. `show` and `draft` accept a name with fewer marks or other capitals if only one recipe fits. `remove` needs the exact name.

@@ -70,6 +70,8 @@ The book is `recipes.book` in the current folder, or the file that `--book` name
 
 A recipe is named after its file, without the extension. What follows the last dot is an extension only if it's an ASCII letter and then any ASCII letters or digits. So `pho.txt` and `pho.MD` give `pho`, while `1. Phở bò`, `Cá kho v1.5` and `.pho` stay whole.
 
+`add` refuses a recipe book, even a backup or a damaged one, and then adds nothing. So leave the book out of `recipes add *`.
+
 A phrase is refused if it has an accent that missed its letter: `´`, `` ` ``, `˜` or `˘`. In a recipe those are punctuation, as the plain `^` and `~` are everywhere.
 
 An empty text, or one with no letters or digits, never replaces a recipe that has words, so a pipe that gives nothing can't wipe one out. **Any other replacement has no undo,** even if the text was cut short.
@@ -121,6 +123,7 @@ The proofs cover calls that finish, so they don't rule out a panic or running ou
 **Only tested:**
 - Taking a phrase and its syllables apart, and which marks are tones. Every Vietnamese vowel is tried against every other, and each tone on each vowel of a run. Emoji and invisible characters are tried in and around syllables, and loose accents anywhere in a phrase.
 - Which name a file gives, which names are accepted, and which recipe a name opens.
+- That a book is refused as a recipe.
 - Gathering the matches of all the recipes under their sorts, counting the suggestions, and printing them. They're compared with plain models, on forms of up to three bytes. One model is in Python, and searches 2,000 recipes for about 150 phrases, each with and without its marks.
 - That each place that `find` prints opens by `show NAME --line N`, with its passage or spelling starting on the first line.
 - A draft's votes, their counts and their places, and what `--why` prints. They're compared with two plain models. One is in Python, and drafts 5,000 syllables against 2,000 recipes.

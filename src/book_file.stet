@@ -10,13 +10,16 @@ const checksum_size = 4
 
 pub data NotABook {}
 
+// Whether this is a book, though it may be damaged.
+pub fn begins_as_book(file: [u8]) -> Bool { file.starts_with(signature) }
+
 pub fn decode(file: [u8]) -> Book {
   claim if succeeds {
     file.size >= checksum_size
       and file.le32(file.size - checksum_size) == crc.crc32(0, file[..file.size - checksum_size])
   }
 
-  if not file.starts_with(signature) { fail NotABook {} }
+  if not begins_as_book(file) { fail NotABook {} }
   end = file.size - checksum_size
   if end < signature.size or file.le32(end) != crc.crc32(0, file[..end]) { fail Damaged {} }
   bytes.try_decode<Book>(file[signature.size..end]) else fail Damaged {}

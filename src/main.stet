@@ -152,12 +152,17 @@ fn texts_in(saved: [u8]?) -> Texts {
 fn add(path: Path, files: Files, options: Add) {
   var added = Texts()
   for file in files {
-    name = name_for(file, options)
-    if added.has(name) {
-      fail Refused { message: "two of those files would both be named {name}" }
+    // Nobody should type in a whole recipe, only to have its name refused.
+    if file.file() is none { _ = name_for(file, options, added) }
+
+    // A book gets no other advice, and least of all to convert it, which would ruin it.
+    contents = io.reader_or_stdin(file.path()).read_all()
+    if book_file.begins_as_book(contents) {
+      fail Refused { message: "{file.text()} is a recipe book, not a recipe. Leave it out" }
     }
 
-    added[name] = io.reader_or_stdin(file.path()).read_all().into_text()
+    name = name_for(file, options, added)
+    added[name] = contents.into_text()
       else fail Refused { message: "{file.text()} isn't UTF-8 text. Save it as UTF-8 first" }
   }
 
@@ -165,13 +170,18 @@ fn add(path: Path, files: Files, options: Add) {
   for name, _ in added { Console.print("added {name}") }
 }
 
-fn name_for(file: cli.FileOrDash, options: Add) -> Text {
+fn name_for(file: cli.FileOrDash, options: Add, added: Texts) -> Text {
   if options.name is none and file.file() is none {
     fail Refused { message: "a recipe from standard input needs a --name" }
   }
 
-  collection.name_from(options.name else collection.file_stem(file.text()))
+  name = collection.name_from(options.name else collection.file_stem(file.text()))
     else fail Refused { message: "{file.text()} needs a --name that's one line of visible text" }
+  if added.has(name) {
+    fail Refused { message: "two of those files would both be named {name}" }
+  }
+
+  name
 }
 
 fn find(book: Book, words: Words, options: Find) {
