@@ -361,6 +361,26 @@ test "an accent that's typed beside its letter doesn't find another accent" with
   })
 }
 
+test "a loose accent or an apostrophe doesn't hide the word that it touches" with scenarios {
+  with_tool(() => {
+    write_file("pho.txt", "Phở ngonˆˆ\n")
+    write_file("tin.txt", "me nau ˇphoˊ ngon lam\nthit ʼnuongʼ \u{2cb}ngon\n")
+    expect run_command("add pho.txt tin.txt").exit_code == 0
+    expect run_command("find pho ngon").stdout == """
+      2 passages found:
+        pho:1: [Phở ngon]ˆˆ
+        tin:1: me nau ˇ[phoˊ ngon] lam
+
+      Spellings with more marks:
+        1  phở ngon  (see pho:1)
+
+      """
+    expect run_command("find nuong ngon").stdout.contains("  tin:2: thit ʼ[nuongʼ \u{2cb}ngon]\n")
+    expect run_command("draft tin").stdout == "me nau ˇphởˊ ngon lam\nthit ʼnuongʼ \u{2cb}ngon\n"
+    expect run_command("find phoˆ") == refused("the phrase has a mark that isn't on a letter")
+  })
+}
+
 test "a passage is opened by its line, and a recipe by its name with fewer marks" with scenarios {
   with_tool(() => {
     expect run_command("show pho --line 3").stdout == "Nêm nước mắm, rồi thái thịt bò.\r\n"
@@ -503,6 +523,13 @@ test "a pipe whose writer failed doesn't empty a recipe" with scenarios {
   with_tool(() => {
     expect run_command("add - --name phở --replace", input: each("", " \n"))
       == refused_as_empty("phở")
+    expect run_command("show phở") == CommandResult { stdout: pho }
+  })
+}
+
+test "a text of loose accents doesn't replace a recipe" with scenarios {
+  with_tool(() => {
+    expect run_command("add - --name phở --replace", input: "ˆˆ\n") == refused_as_empty("phở")
     expect run_command("show phở") == CommandResult { stdout: pho }
   })
 }
