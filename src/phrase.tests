@@ -32,7 +32,7 @@ test "a phrase that can't be looked for is refused" {
   expect parse(each("\u{301}pho", "pho \u{301}", "2\u{301}")) fails :stray_mark
 }
 
-const loose_accents = "\u{b4}\u{60}\u{2dc}\u{2d8}"
+const loose_accents = "\u{b4}\u{60}\u{2dc}\u{2d8}\u{2c6}"
 
 test "a loose accent is refused wherever it's put in any phrase" (before: Text, after: Text) {
   for accent in loose_accents.chars {

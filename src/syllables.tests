@@ -28,12 +28,36 @@ test "the pieces of any text join up to make it again" (text: Text) {
   expect joined == text
 }
 
-// Unicode's categories say what a letter or a digit is, apart from the emoji ℹ and the blank
-// letters.
+// The owner counts the spacing accents, bar five raised letters, whatever Unicode calls them. That
+// goes for each of a character's Unicode forms.
+fn is_punctuation(c: Char) -> Bool {
+  unicode.is_punctuation_or_symbol(c)
+    or unicode.nfd("{c}").chars
+      .all(part => 0x2b9 <= Int(part) <= 0x2ff and not "ˠˡˢˣˤ".chars.has(part))
+}
+
+test "no punctuation joins a word that it touches, or is a word itself" {
+  for code in 0..=0x10ffff {
+    c = Char.of(u32(code)) else continue
+    if not is_punctuation(c) { continue }
+    expect bracketed("{c}phở{c}bò{c}{c}2{c}") == "{c}<phở>{c}<bò>{c}{c}<2>{c}"
+    expect not any_in("{c}{c} {c}\n")
+  }
+}
+
+test "a raised letter is still a letter" {
+  for c in "ʰʷʸˠˡˢˣˤ".chars { expect bracketed("k{c}a {c}") == "<k{c}a> <{c}>" }
+}
+
+// Unicode's categories say what a letter or a digit is, apart from the emoji ℹ, the spacing accents
+// and the blank letters.
 test "a text has a syllable just if it has a visible letter or digit" (drawn: Text) {
   text = each("", " \r\n", "\u{feff}- … 🍜\u{301}\u{3164}") + drawn
   expect any_in(text) == text.chars.any(c => {
-    unicode.is_letter(c) and c != 'ℹ' and not unicode.is_default_ignorable(c)
+    unicode.is_letter(c)
+        and c != 'ℹ'
+        and not is_punctuation(c)
+        and not unicode.is_default_ignorable(c)
       or unicode.category(c) is :decimal_number | :letter_number | :other_number
   })
 }
