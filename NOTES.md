@@ -16,6 +16,7 @@ None.
 10. Each spelling that a draft uses or offers is really written at the place that `--why` gives, and its count is right.
 11. Drafting never changes the book.
 12. Every count and suggestion that `find` prints comes from passages that it lists, or would list without `-n`.
+13. Punctuation beside a word never hides it, and a text of punctuation alone never replaces a recipe that has words. An older book's hidden words may stay hidden until its next change.
 
 ## Other rules
 - A search matches whole syllables, whatever their capitals or Unicode form. Digits are a syllable of their own, so `muong` finds `2muỗng`.
@@ -28,10 +29,11 @@ None.
 - The same tone twice in one run of vowels counts as one, so `hòa` and `hòà` find each other, and neither is suggested for the other. That holds in a draft too, so `núóc` may become `nước`.
 - A sentence ends wherever `.`, `!`, `?` or `…` stands between two syllables, whatever else is there, even in `1.5`. A match that runs past one isn't listed, counted or suggested, unless the phrase has any of those four between the same two syllables. One that's typed needn't be written, so `nho. cho` still finds `nhớ cho`.
 - Other punctuation and emoji are ignored in a search. A phrase may wrap onto the next line, but not cross a line that has no syllables, or run into another recipe.
+- Every character from U+02B9 to U+02FF is punctuation, in drafts too, except the raised letters U+02E0 to U+02E4. So is U+0374, which is another Unicode form of U+02B9.
 - Matches may overlap, and each is a passage. It shows up to eight syllables on each side, from the same line, even if they're in another sentence.
 - Passages come in order of recipe name and then position. Only a line feed ends a line.
 - A suggestion has every mark that was typed and at least one more. It's the passage's own visible text with its punctuation, in lower case, and with a line break shown as a space. The commonest comes first, with its first passage.
-- A phrase is refused if it has no letters or digits, has a mark with no letter, or isn't UTF-8. Only the four loose accents that README.md names are refused. Others, such as `｀` and `¨`, are punctuation.
+- A phrase is refused if it has no letters or digits, has a mark with no letter, or isn't UTF-8. Only the five loose accents that README.md names are refused. Others, such as `｀` and `¨`, are punctuation.
 - A recipe that isn't UTF-8 is refused, since it couldn't be searched. If one file of an `add` is refused, none is added.
 - An input that begins with a book's first four bytes is refused as a book, whatever its name and whatever follows them. Only standard input has its name checked before it's read, so that nothing is typed in vain.
 - A text that has no syllables may go under a new name, or replace another like it. Over a recipe that has one, it's refused as empty, with or without `--replace`. A digit is a syllable, and an emoji isn't.

@@ -72,7 +72,7 @@ A recipe is named after its file, without the extension. What follows the last d
 
 `add` refuses a recipe book, even a backup or a damaged one, and then adds nothing. So leave the book out of `recipes add *`.
 
-A phrase is refused if it has an accent that missed its letter: `´`, `` ` ``, `˜` or `˘`. In a recipe those are punctuation, as the plain `^` and `~` are everywhere.
+A phrase is refused if it has an accent that missed its letter: `´`, `` ` ``, `ˆ`, `˜` or `˘`. In a recipe those are punctuation, as `ˇ`, the apostrophe `ʼ` and the plain `^` and `~` are everywhere.
 
 An empty text, or one with no letters or digits, never replaces a recipe that has words, so a pipe that gives nothing can't wipe one out. **Any other replacement has no undo,** even if the text was cut short.
 
@@ -80,7 +80,7 @@ An empty text, or one with no letters or digits, never replaces a recipe that ha
 - The end of a file's name may pass for an extension, so `Bún bò TP.HCM` is added as `Bún bò TP`. Use `--name` to keep all of it.
 - Telex and VNI aren't understood, so `mef` and `me2` don't find `mè`.
 - `Ð`, for `Đ`, is the only look-alike that's found. `pho bo` misses a title in fancy letters such as `𝐏𝐡𝐨̛̉ 𝐛𝐨̀`, and `180°C` misses `180ºC`.
-- A search doesn't pack an older book again, so one from an earlier build may still break its syllables at invisible characters. The next `add` or `remove` does, even an `add` of the same text.
+- A search doesn't pack an older book again, so one from an earlier build may still break its syllables at invisible characters, or hide a word that touches `ˆ`, `ˇ`, `ʼ` or the like. The next `add` or `remove` packs it again and mends that, even an `add` of the same text.
 
 ## How it's stored
 Each syllable is the number of its bare form, such as `pho`, which takes one byte for the 240 commonest forms and two for the next 3,840. A search looks for those bytes without unpacking them. A second stream has a Huffman code that chooses among that form's spellings (`phở`, `Phở`, `phố`), and takes no bits if it has just one. A third has the spaces and punctuation. src/book.stet has the details.
@@ -121,12 +121,12 @@ The proofs cover calls that finish, so they don't rule out a panic or running ou
 **Checked on every change,** before the new book is saved: it's unpacked and each recipe is compared byte for byte with its text, and its word list has to have each spelling under its own bare form, and no form twice. **Checked on every run:** the book's checksum, but not its word list, so a book from another build may hide a passage until it's next changed.
 
 **Only tested:**
-- Taking a phrase and its syllables apart, and which marks are tones. Every Vietnamese vowel is tried against every other, and each tone on each vowel of a run. Emoji and invisible characters are tried in and around syllables, and loose accents anywhere in a phrase.
+- Taking a phrase and its syllables apart, and which marks are tones. Every Vietnamese vowel is tried against every other, and each tone on each vowel of a run. Emoji and invisible characters are tried in and around syllables, and loose accents anywhere in a phrase. Every punctuation character is tried beside a word and alone.
 - Which name a file gives, which names are accepted, and which recipe a name opens.
 - That a book is refused as a recipe.
 - Gathering the matches of all the recipes under their sorts, counting the suggestions, and printing them. They're compared with plain models, on forms of up to three bytes. One model is in Python, and searches 2,000 recipes for about 150 phrases, each with and without its marks.
 - That each place that `find` prints opens by `show NAME --line N`, with its passage or spelling starting on the first line.
 - A draft's votes, their counts and their places, and what `--why` prints. They're compared with two plain models. One is in Python, and drafts 5,000 syllables against 2,000 recipes.
 - That packing as a whole, with its word lists and its file, works for any text, and that `show` prints what was stored.
-- That a book which the first build saved still reads back and can be searched (test/old_book).
+- That books which earlier builds saved still read back and can be searched (test/old_book).
 - That a crash, a power cut or a second run leaves the book whole, and that a damaged book is reported.

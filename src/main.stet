@@ -214,7 +214,7 @@ fn show(book: Book, given: Str, options: Show) {
 fn print_draft(book: Book, given: Str, options: Draft) {
   name = name_meant(book, given)
 
-  // The texts are split afresh, so an older book's syllables aren't cut at invisible characters.
+  // The texts are split afresh, so an older book's syllables start and end where they should.
   texts = book.texts()
   drafted = draft.of(name, texts)
   io.with_stdout(print => print(if options.why { report.reasons(drafted) } else { drafted.text() }))

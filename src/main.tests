@@ -376,7 +376,7 @@ test "a loose accent or an apostrophe doesn't hide the word that it touches" wit
 
       """
     expect run_command("find nuong ngon").stdout.contains("  tin:2: thit ʼ[nuongʼ \u{2cb}ngon]\n")
-    expect run_command("draft tin").stdout == "me nau ˇphởˊ ngon lam\nthit ʼnuongʼ \u{2cb}ngon\n"
+    expect run_command("draft tin").stdout == "me nau ˇphởˊ ngon lam\nthịt ʼnuongʼ \u{2cb}ngon\n"
     expect run_command("find phoˆ") == refused("the phrase has a mark that isn't on a letter")
   })
 }
@@ -731,6 +731,23 @@ test "a book whose syllables were cut is drafted from whole ones" with scenarios
     write_file("recipes.book", cut_book)
     expect run_command("draft sauce --why").stdout
       == "1: Pha ? not found\n1: nư\u{ad}ớc ? not found\n1: mắm ? not found\n"
+  })
+}
+
+// A build that took ˆ for a letter saved this. Never save it again either.
+const hidden_words_book: [u8] = embed "../test/old_book/hidden-words.book"
+
+test "a book with hidden words reads back, and they're found after any change" with scenarios {
+  scenarios.run(main, autostart: false, () => {
+    write_file("recipes.book", hidden_words_book)
+    expect run_command("show pho").stdout == "Phở ngonˆˆ\n"
+    expect run_command("show smile").stdout == "ˆˆ\n"
+    expect run_command("draft pho --why").stdout == "1: Phở ? not found\n1: ngon ? not found\n"
+    expect run_command("add - --name pho --replace", input: "ˆˆ\n") == refused_as_empty("pho")
+
+    expect run_command(each("add - --name smile", "remove smile"), input: "ˆˆ\n").exit_code == 0
+    expect run_command("find phở ngon").stdout == "1 passage found:\n  pho:1: [Phở ngon]ˆˆ\n"
+    expect run_command("show pho").stdout == "Phở ngonˆˆ\n"
   })
 }
 

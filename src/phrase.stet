@@ -41,7 +41,7 @@ fn refuse_marks(gap: Str) {
 
 // A keyboard gives these when an accent misses its letter. The plain ^ and ~ aren't among them,
 // since messages often have "ngon^^" or "ngon~".
-fn is_loose_accent(c: Char) -> Bool { c is '´' | '`' | '˜' | '˘' }
+fn is_loose_accent(c: Char) -> Bool { c is '´' | '`' | 'ˆ' | '˜' | '˘' }
 
 fn ends_sentence(gap: Str) -> Bool {
   claim result == has_stop(gap)

@@ -98,11 +98,18 @@ fn kind_of(c: Char) -> Kind {
   // Unicode counts the emoji ℹ as a letter, and the frame of a keycap emoji as a mark.
   if c is '\u{2139}' | '\u{20e3}' { return :other }
   match unicode.category(c) {
-    :uppercase_letter | :lowercase_letter | :titlecase_letter | :modifier_letter => :letter
+    :uppercase_letter | :lowercase_letter | :titlecase_letter => :letter
+    :modifier_letter => if is_spacing_accent(c) { :other } else { :letter }
     :decimal_number | :letter_number | :other_number => :digit
     _ if unicode.is_default_ignorable(c) => :invisible
     :other_letter => :letter
     :nonspacing_mark | :spacing_mark | :enclosing_mark => :mark
     else => :other
   }
+}
+
+// Unicode counts some of these as letters, such as ˆ and the apostrophe ʼ. The five that are left
+// out are raised letters, and U+0374 is just another form of U+02B9.
+fn is_spacing_accent(c: Char) -> Bool {
+  c is '\u{2b9}'..='\u{2df}' | '\u{2e5}'..='\u{2ff}' | '\u{374}'
 }
