@@ -638,6 +638,41 @@ test "a name that would pass for another, or for none, is refused" with scenario
   })
 }
 
+const twin_names: List<Text> = ["pho2\u{200d}", "pho2\u{fe0f}", "pho-\u{200c}bo", "pho\u{2800}"]
+
+test "a name can't hide a character after a digit or a dash, or a blank cell" with scenarios {
+  with_tool(() => {
+    expect run_command("add - --name pho2", input: "bò\n").exit_code == 0
+    for name in twin_names {
+      expect run_command("add - --name '{name}'", input: "gà\n")
+        == refused("- needs a --name that's one line of visible text")
+    }
+
+    with_emoji = "pho2 ❤\u{fe0f} 👩\u{200d}🍳 1\u{fe0f}\u{20e3}"
+    expect run_command("add - --name '{with_emoji}'", input: "gà\n")
+      == CommandResult { stdout: "added {with_emoji}\n" }
+    expect run_command("list").stdout == "pho2\n{with_emoji}\nphở\n"
+  })
+}
+
+test "twins that are already in a book keep their names, and are shown and removed" with scenarios {
+  with_tool(() => {
+    names = twin_names + ["pho", "pho2", "pho-bo"]
+    write_file(
+      "recipes.book",
+      book_file.encode(Map.of(names, name => (copy name, "Đây là {name}"))),
+    )
+    expect run_command("add message.txt").exit_code == 0
+    expect run_command("list").stdout == "message\n{names.sorted().join("\n")}\n"
+    for name in names {
+      expect run_command("show '{name}'") == CommandResult { stdout: "Đây là {name}" }
+      expect run_command("remove '{name}'") == CommandResult { stdout: "removed {name}\n" }
+    }
+
+    expect run_command("list").stdout == "message\n"
+  })
+}
+
 test "a recipe that an earlier build gave such a name can be opened and removed" with scenarios {
   with_tool(() => {
     write_file("recipes.book", book_file.encode(Map.of_pairs([("phở\u{200b}", "{pho}")])))
