@@ -1,3 +1,5 @@
+import unicode
+
 const ascii_letters = "abcdefghijklmnopqrstuvwxyzABCDEFGHIJKLMNOPQRSTUVWXYZ"
 
 test "a file's name loses its extension and nothing else, whatever follows its last dot" (
@@ -17,4 +19,89 @@ test "a file's name loses its extension and nothing else, whatever follows its l
         == if is_extension and not title.is_empty() { title } else { "{title}.{ending}" }
     }
   }
+}
+
+fn chars_with(property: Str) -> Set<Char> {
+  runs = unicode.property_ranges(property) else panic("Unicode has this property")
+  var chars = Set<Char>()
+  for run in runs.chunks(2) {
+    for code in run[0]..=run[1] { chars.add(Char.of(u32(code)) else panic("it's a character")) }
+  }
+
+  chars
+}
+
+// Each of these already has all the invisible characters that it can use.
+const whole_names: List<Text> = [
+  "pho2-(#)",
+  "🍜☕🇻🇳👍🏽",
+  "❤\u{fe0f}ℹ\u{fe0f}",
+  "1\u{fe0f}\u{20e3}",
+  "👩🏽\u{200d}🍳",
+  "🏳\u{fe0f}\u{200d}🌈",
+  "🏴\u{e0067}\u{e0062}\u{e0077}\u{e006c}\u{e0073}\u{e007f}",
+  "\u{600}5",
+]
+
+test "no name has a twin with one more character that can't be seen" {
+  name = each(whole_names)
+  expect name_from(name) == name
+  unseen = chars_with("Default_Ignorable_Code_Point")
+    .union(chars_with("Format").difference(chars_with("Prepended_Concatenation_Mark")))
+    .union(Set.of(['\u{a0}', '\u{2800}']))
+  for c in unseen {
+    expect name_from("{name}{c}") is none
+    for (at, _) in unicode.char_indices(name) {
+      expect name_from("{name[..at]}{c}{name[at..]}") is none
+    }
+  }
+}
+
+test "a selector only follows a character that it turns into an emoji, and a joiner ends nothing" {
+  pictures =
+    chars_with("Emoji").difference(chars_with("Emoji_Presentation")).difference(chars_with("ASCII"))
+  for code in 0..0x20000 {
+    c = Char.of(u32(code)) else continue
+    expect (name_from("{c}\u{fe0f}") is not none) == pictures.has(c)
+    expect (name_from("{c}\u{fe0f}\u{20e3}") is not none) == "0123456789#*".chars.has(c)
+    expect name_from("{c}\u{200d}") is none
+  }
+}
+
+// Unicode's joined emoji, with + for the joiner, and without their selectors and skin tones. Those
+// up to version 15.0 are from ICU's list, and the later ones were added by hand.
+const joined_emoji: [u8] = embed "../test/joined-emoji.txt"
+
+test "a joiner only stands between emoji that it makes one of" {
+  listed = Set.of(joined_emoji.utf8_lossy().words().map(word => word.replace("+", "\u{200d}")))
+  parts =
+    Set.of("🍜2-{joined_emoji.utf8_lossy().words().list().join("").replace("+", "")}".char_list())
+  for emoji in listed {
+    for part in parts {
+      var tries: List<Text> = ["{emoji}\u{200d}{part}"]
+      for (at, c) in unicode.char_indices(emoji) {
+        if c != '\u{200d}' {
+          tries.push("{emoji[..at]}{part}{emoji[at + c.utf8_size()..]}")
+        }
+      }
+
+      for name in tries { expect (name_from(name) is not none) == listed.has(name) }
+    }
+  }
+}
+
+test "a joined emoji may have its skin tones and selectors" {
+  name = each(
+    "🧑🏿\u{200d}❤\u{fe0f}\u{200d}💋\u{200d}🧑🏻",
+    "🏃🏽\u{200d}♀\u{fe0f}\u{200d}➡\u{fe0f}",
+    "⛹\u{fe0f}\u{200d}♂\u{fe0f}",
+    "⛹🏾\u{200d}♂",
+  )
+  expect name_from(name) == name
+  expect name_from(each("👩\u{200d}🍳🏽", "👩🏽🏽\u{200d}🍳", "⛹\u{fe0f}🏾", "👩\u{fe0f}\u{200d}🍳"))
+    is none
+}
+
+test "names that merely look alike are allowed" {
+  expect name_from("\u{d0}ậu") == "\u{d0}ậu" and name_from("Đậu") == "Đậu"
 }

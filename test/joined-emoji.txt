@@ -1,0 +1,21 @@
+⛓+💥 ⛹+♀ ⛹+♂ ❤+🔥 ❤+🩹 🍄+🟫 🍋+🟩 🏃+♀ 🏃+♀+➡ 🏃+♂ 🏃+♂+➡ 🏃+➡ 🏄+♀ 🏄+♂
+🏊+♀ 🏊+♂ 🏋+♀ 🏋+♂ 🏌+♀ 🏌+♂ 🏳+⚧ 🏳+🌈 🏴+☠ 🐈+⬛ 🐕+🦺 🐦+⬛ 🐦+🔥 🐻+❄ 👁+🗨
+👨+⚕ 👨+⚖ 👨+✈ 👨+❤+👨 👨+❤+💋+👨 👨+🌾 👨+🍳 👨+🍼 👨+🎓 👨+🎤 👨+🎨 👨+🏫 👨+🏭
+👨+🐰+👨 👨+👦 👨+👦+👦 👨+👧 👨+👧+👦 👨+👧+👧 👨+👨+👦 👨+👨+👦+👦 👨+👨+👧 👨+👨+👧+👦
+👨+👨+👧+👧 👨+👩+👦 👨+👩+👦+👦 👨+👩+👧 👨+👩+👧+👦 👨+👩+👧+👧 👨+💻 👨+💼 👨+🔧 👨+🔬
+👨+🚀 👨+🚒 👨+🤝+👨 👨+🦯 👨+🦯+➡ 👨+🦰 👨+🦱 👨+🦲 👨+🦳 👨+🦼 👨+🦼+➡ 👨+🦽 👨+🦽+➡
+👨+🫯+👨 👩+⚕ 👩+⚖ 👩+✈ 👩+❤+👨 👩+❤+👩 👩+❤+💋+👨 👩+❤+💋+👩 👩+🌾 👩+🍳 👩+🍼
+👩+🎓 👩+🎤 👩+🎨 👩+🏫 👩+🏭 👩+🐰+👩 👩+👦 👩+👦+👦 👩+👧 👩+👧+👦 👩+👧+👧 👩+👩+👦
+👩+👩+👦+👦 👩+👩+👧 👩+👩+👧+👦 👩+👩+👧+👧 👩+💻 👩+💼 👩+🔧 👩+🔬 👩+🚀 👩+🚒 👩+🤝+👨
+👩+🤝+👩 👩+🦯 👩+🦯+➡ 👩+🦰 👩+🦱 👩+🦲 👩+🦳 👩+🦼 👩+🦼+➡ 👩+🦽 👩+🦽+➡ 👩+🫯+👩
+👮+♀ 👮+♂ 👯+♀ 👯+♂ 👰+♀ 👰+♂ 👱+♀ 👱+♂ 👳+♀ 👳+♂ 👷+♀ 👷+♂ 💁+♀ 💁+♂ 💂+♀
+💂+♂ 💆+♀ 💆+♂ 💇+♀ 💇+♂ 🕵+♀ 🕵+♂ 😮+💨 😵+💫 😶+🌫 🙂+↔ 🙂+↕ 🙅+♀ 🙅+♂ 🙆+♀
+🙆+♂ 🙇+♀ 🙇+♂ 🙋+♀ 🙋+♂ 🙍+♀ 🙍+♂ 🙎+♀ 🙎+♂ 🚣+♀ 🚣+♂ 🚴+♀ 🚴+♂ 🚵+♀ 🚵+♂
+🚶+♀ 🚶+♀+➡ 🚶+♂ 🚶+♂+➡ 🚶+➡ 🤦+♀ 🤦+♂ 🤵+♀ 🤵+♂ 🤷+♀ 🤷+♂ 🤸+♀ 🤸+♂ 🤹+♀
+🤹+♂ 🤼+♀ 🤼+♂ 🤽+♀ 🤽+♂ 🤾+♀ 🤾+♂ 🦸+♀ 🦸+♂ 🦹+♀ 🦹+♂ 🧍+♀ 🧍+♂ 🧎+♀
+🧎+♀+➡ 🧎+♂ 🧎+♂+➡ 🧎+➡ 🧏+♀ 🧏+♂ 🧑+⚕ 🧑+⚖ 🧑+✈ 🧑+❤+💋+🧑 🧑+❤+🧑 🧑+🌾
+🧑+🍳 🧑+🍼 🧑+🎄 🧑+🎓 🧑+🎤 🧑+🎨 🧑+🏫 🧑+🏭 🧑+🐰+🧑 🧑+💻 🧑+💼 🧑+🔧 🧑+🔬 🧑+🚀
+🧑+🚒 🧑+🤝+🧑 🧑+🦯 🧑+🦯+➡ 🧑+🦰 🧑+🦱 🧑+🦲 🧑+🦳 🧑+🦼 🧑+🦼+➡ 🧑+🦽 🧑+🦽+➡
+🧑+🧑+🧒 🧑+🧑+🧒+🧒 🧑+🧒 🧑+🧒+🧒 🧑+🩰 🧑+🫯+🧑 🧔+♀ 🧔+♂ 🧖+♀ 🧖+♂ 🧗+♀ 🧗+♂
+🧘+♀ 🧘+♂ 🧙+♀ 🧙+♂ 🧚+♀ 🧚+♂ 🧛+♀ 🧛+♂ 🧜+♀ 🧜+♂ 🧝+♀ 🧝+♂ 🧞+♀ 🧞+♂ 🧟+♀
+🧟+♂ 🫱+🫲
