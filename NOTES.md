@@ -1,7 +1,7 @@
 # Notes
 
 ## Open questions about the spec
-None.
+- **Should a name take a U+FE0F that changes nothing?** Some keyboards put one after `☕` or `⭐`, which are pictures without it. It does no work there, and the name would pass for the one that lacks it, so it's refused.
 
 ## What must always hold
 1. Every recipe reads back exactly as it was written, byte for byte.
@@ -17,6 +17,7 @@ None.
 11. Drafting never changes the book.
 12. Every count and suggestion that `find` prints comes from passages that it lists, or would list without `-n`.
 13. Punctuation beside a word never hides it, and a text of punctuation alone never replaces a recipe that has words. An older book's hidden words may stay hidden until its next change.
+14. Every recipe that's in a book keeps its name, and can be shown and removed, even if that name would now be refused.
 
 ## Other rules
 - A search matches whole syllables, whatever their capitals or Unicode form. Digits are a syllable of their own, so `muong` finds `2muỗng`.
@@ -39,6 +40,7 @@ None.
 - A text that has no syllables may go under a new name, or replace another like it. Over a recipe that has one, it's refused as empty, with or without `--replace`. A digit is a syllable, and an emoji isn't.
 - Adding the same text under the same name again succeeds, and changes nothing.
 - A recipe's name has to be one line of visible text, with only plain spaces and none at either end. `show` and `draft` accept a name with fewer marks or other capitals if only one recipe fits. `remove` needs the exact name.
+- An invisible character works in an emoji if it's a U+FE0F that makes a picture of a symbol or a keycap, a joiner in one of Unicode 17's joined emoji, whatever its skin tones, or a tag in the flag of England, Scotland or Wales. `add` refuses a name that has any other, even with `--replace` for a recipe that already has that name.
 - In a draft, a stretch is one to three syllables in a row on one line, with only white space and invisible characters between them, or nothing, as in `2muỗng`. A line is careful if at least half of its syllables have a mark, and digits count as syllables.
 - A source for a stretch is a sure match for it that's a stretch on a careful line of another recipe. It needn't have more marks.
 - A syllable's votes are the syllables in its place in the sources of its longest stretches that have any. Each written syllable votes once, and spellings are told apart and ranked as suggestions are. Marks that the draft adds never affect a vote.

@@ -70,6 +70,8 @@ The book is `recipes.book` in the current folder, or the file that `--book` name
 
 A recipe is named after its file, without the extension. What follows the last dot is an extension only if it's an ASCII letter and then any ASCII letters or digits. So `pho.txt` and `pho.MD` give `pho`, while `1. Phở bò`, `Cá kho v1.5` and `.pho` stay whole.
 
+A new name may have an invisible character only as a working part of an emoji, as in ❤️, 👩‍🍳 or 1️⃣, and never has the blank Braille cell (U+2800). A recipe that already has such a name keeps it, and can still be shown and removed.
+
 `add` refuses a recipe book, even a backup or a damaged one, and then adds nothing. So leave the book out of `recipes add *`.
 
 A phrase is refused if it has an accent that missed its letter: `´`, `` ` ``, `ˆ`, `˜` or `˘`. In a recipe those are punctuation, as `ˇ`, the apostrophe `ʼ` and the plain `^` and `~` are everywhere.
@@ -78,6 +80,7 @@ An empty text, or one with no letters or digits, never replaces a recipe that ha
 
 ## Limits
 - The end of a file's name may pass for an extension, so `Bún bò TP.HCM` is added as `Bún bò TP`. Use `--name` to keep all of it.
+- Names that merely look alike, such as `Ðậu` and `Đậu`, are both allowed, and are different recipes.
 - Telex and VNI aren't understood, so `mef` and `me2` don't find `mè`.
 - `Ð`, for `Đ`, is the only look-alike that's found. `pho bo` misses a title in fancy letters such as `𝐏𝐡𝐨̛̉ 𝐛𝐨̀`, and `180°C` misses `180ºC`.
 - A search doesn't pack an older book again, so one from an earlier build may still break its syllables at invisible characters, or hide a word that touches `ˆ`, `ˇ`, `ʼ` or the like. The next `add` or `remove` packs it again and mends that, even an `add` of the same text.

@@ -2,6 +2,7 @@
 import printf
 import unicode
 import ./book { Texts }
+import ./emoji
 import ./marks
 import ./syllables
 
@@ -18,13 +19,18 @@ pub fn name_from(given: Str) -> Text? {
   unicode.nfc(given)
 }
 
-// Whether this would pass for a plain space, a plain letter or nothing. An emoji may have invisible
-// parts, which change how it looks.
+// Whether this would pass for a plain space, for something shorter or for nothing. An emoji may
+// have invisible parts, which change how it looks.
 fn hides_something(grapheme: Str) -> Bool {
-  chars = grapheme.char_list()
-  if chars[0].is_space() { return grapheme != " " }
-  unicode.is_default_ignorable(chars[0])
-    or (unicode.is_letter(chars[0]) and chars.any(c => unicode.is_default_ignorable(c)))
+  if grapheme.chars.any(c => c.is_space()) { return grapheme != " " }
+  grapheme.chars.any(c => is_unseen(c)) and not emoji.is_one(grapheme)
+}
+
+// Unicode's list leaves out the blank Braille cell, and the controls for annotations and
+// hieroglyphs.
+fn is_unseen(c: Char) -> Bool {
+  unicode.is_default_ignorable(c)
+    or c is '\u{2800}' | '\u{fff9}'..='\u{fffb}' | '\u{13430}'..='\u{1343f}'
 }
 
 // Returns a file's name without its folder or its extension.
