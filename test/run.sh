@@ -41,3 +41,21 @@ expect_text err 'no such file or folder'
 
 expect_exit 0 "$PROGRAM" --help
 expect_text out usage
+
+# Runs the program with its output going to a full disk.
+expect_full_disk() {
+  expect_exit 2 sh -c '"$PROGRAM" "$@" > /dev/full' sh "$@"
+  echo 'recipes: standard output: the disk is full' | cmp - err
+}
+
+expect_full_disk show pho
+expect_full_disk list
+
+# A change has been saved by then, and stays saved.
+echo 'Canh chua' > canh.txt
+expect_full_disk add canh.txt
+expect_exit 0 "$PROGRAM" show canh
+cmp canh.txt out
+expect_full_disk remove canh
+expect_exit 0 "$PROGRAM" list
+echo pho | cmp - out
