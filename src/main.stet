@@ -15,6 +15,10 @@ import ./stats
 // No file is written, moved or removed except by a change to the book.
 claim never uses files except [files.read, change_book]
 
+// Console can't fail, so output that it lost wouldn't be reported as other failures are. `cli` only
+// uses it for the help, which test/run.sh tries on a full disk.
+claim never uses Console except [cli.read, cli.report, io.with_stdout]
+
 // Keeps Vietnamese recipes, and finds phrases in them with or without their accents.
 data Options {
   book: cli.File?,  // where the recipes are kept (default: recipes.book)

@@ -48,8 +48,9 @@ expect_full_disk() {
   echo 'recipes: standard output: the disk is full' | cmp - err
 }
 
-expect_full_disk show pho
-expect_full_disk list
+for arguments in 'show pho' list 'find pho' 'draft pho' 'draft pho --why' stats --help 'add -h'; do
+  expect_full_disk $arguments
+done
 
 # A change has been saved by then, and stays saved.
 echo 'Canh chua' > canh.txt
