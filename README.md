@@ -66,7 +66,7 @@ Each syllable is looked up with its neighbors, in the longest stretches of up to
 | `list`, `remove NAME` | Lists the recipes, or removes one for good |
 | `stats` | Shows how much room the syllables and their accents take |
 
-The book is `recipes.book` in the current folder, or the file that `--book` names. The exit code is 1 if a search finds nothing, and 2 if a command is refused or fails.
+The book is `recipes.book` in the current folder, or the file that `--book` names. The exit code is 1 if a search finds nothing, and 2 if a command is refused or fails. That includes output that goes to a full disk, though an `add` or `remove` has been saved by then, and stays saved.
 
 A recipe is named after its file, without the extension. What follows the last dot is an extension only if it's an ASCII letter and then any ASCII letters or digits. So `pho.txt` and `pho.MD` give `pho`, while `1. Phở bò`, `Cá kho v1.5` and `.pho` stay whole.
 
@@ -132,4 +132,5 @@ The proofs cover calls that finish, so they don't rule out a panic or running ou
 - A draft's votes, their counts and their places, and what `--why` prints. They're compared with two plain models. One is in Python, and drafts 5,000 syllables against 2,000 recipes.
 - That packing as a whole, with its word lists and its file, works for any text, and that `show` prints what was stored.
 - That books which earlier builds saved still read back and can be searched (test/old_book).
+- That each command exits with 2 if its output goes to a full disk.
 - That a crash, a power cut or a second run leaves the book whole, and that a damaged book is reported.

@@ -66,7 +66,12 @@ data Refused { message: Text }
 data NothingFound {}
 
 fn main() -> u8 {
-  options = cli.read<Options>("recipes") catch e { return cli.report(e) }
+  options = cli.read<Options>("recipes", prints_help: false) catch stop {
+    if stop.reason is not :help { return cli.report(stop) }
+    print_lines(stop.help.map(line => "{line}")) catch e { return report_failure(e.unquoted()) }
+    return 0
+  }
+
   path: Path = if options.book is some(file) { file.path() } else { "recipes.book" }
   run(path, options.command) catch e {
     message: Text = match e {
@@ -83,10 +88,16 @@ fn main() -> u8 {
         + "and even --replace won't swap it for an empty text"
     }
 
-    return io.report(2, "recipes: {system.unquoted_line(message)}")
+    return report_failure(message)
   }
 
   0
+}
+
+fn report_failure(message: Str) -> u8 { io.report(2, "recipes: {system.unquoted_line(message)}") }
+
+fn print_lines(lines: [Text]) {
+  io.with_stdout(print => for line in lines { print("{line}\n") })
 }
 
 fn run(path: Path, command: Command) {
@@ -96,7 +107,7 @@ fn run(path: Path, command: Command) {
   match command {
     :add(files, options) => add(path, files, options)
     :find(words, options) => find(load(path), words, options)
-    :list => for name in load(path).recipes.keys().sorted() { Console.print(name) }
+    :list => print_lines(load(path).recipes.keys().sorted())
     :show(name, options) => show(load(path), name, options)
     :draft(name, options) => print_draft(load(path), name, options)
     :remove(name) => remove(path, name)
@@ -171,7 +182,7 @@ fn add(path: Path, files: Files, options: Add) {
   }
 
   change_book(path, :add(added, options.replace))
-  for name, _ in added { Console.print("added {name}") }
+  print_lines(added.map((name, _) => "added {name}"))
 }
 
 fn name_for(file: cli.FileOrDash, options: Add, added: Texts) -> Text {
@@ -227,5 +238,5 @@ fn print_draft(book: Book, given: Str, options: Draft) {
 fn remove(path: Path, given: Str) {
   name = unicode.nfc(given)
   change_book(path, :remove(name))
-  Console.print("removed {name}")
+  print_lines(["removed {name}"])
 }
