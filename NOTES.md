@@ -1,8 +1,5 @@
 # Notes
 
-## Open questions about the spec
-- **Should a name take a U+FE0F that changes nothing?** Some keyboards put one after `☕` or `⭐`, which are pictures without it. It does no work there, and the name would pass for the one that lacks it, so it's refused.
-
 ## What must always hold
 1. Every recipe reads back exactly as it was written, byte for byte.
 2. A mark that I type is never matched to a different mark, in any sort of passage.

@@ -81,6 +81,7 @@ An empty text, or one with no letters or digits, never replaces a recipe that ha
 ## Limits
 - The end of a file's name may pass for an extension, so `Bún bò TP.HCM` is added as `Bún bò TP`. Use `--name` to keep all of it.
 - Names that merely look alike, such as `Ðậu` and `Đậu`, are both allowed, and are different recipes.
+- A name is refused if it has a U+FE0F that changes nothing, as some keyboards put after `☕`.
 - Telex and VNI aren't understood, so `mef` and `me2` don't find `mè`.
 - `Ð`, for `Đ`, is the only look-alike that's found. `pho bo` misses a title in fancy letters such as `𝐏𝐡𝐨̛̉ 𝐛𝐨̀`, and `180°C` misses `180ºC`.
 - A search doesn't pack an older book again, so one from an earlier build may still break its syllables at invisible characters, or hide a word that touches `ˆ`, `ˇ`, `ʼ` or the like. The next `add` or `remove` packs it again and mends that, even an `add` of the same text.
