@@ -6,10 +6,32 @@ import server/scenarios {
 const pho = "Phở bò\r\n\r\nNêm nước mắm, rồi thái thịt bò.\r\n"
 const message = "con nho mua nuoc mam va thit bo nhe"
 
-// Runs a test's commands on a machine whose book has "phở", and where message.txt isn't added yet.
-fn with_tool(scene: fn()) {
-  scenarios.run(main, autostart: false, files: [("phở.txt", pho), ("message.txt", message)], () => {
-    expect run_command("add phở.txt") == CommandResult { stdout: "added phở\n" }
+// Runs a test's commands on a machine that has no files.
+fn with_no_book(scene: fn()) { scenarios.run(main, autostart: false, scene) }
+
+// Starts with a book of these names and texts. Each is added from NAME.txt, which stays there.
+fn with_book(recipes: [(Str, Str)], scene: fn()) {
+  with_no_book(() => {
+    for (name, text) in recipes { write_file("{name}.txt", text) }
+    files = recipes.map(((name, _)) => "'{name}.txt'").join(" ")
+    expect run_command("add {files}")
+      == CommandResult { stdout: recipes.map(((name, _)) => "added {name}\n").join("") }
+    scene()
+  })
+}
+
+// Starts with a book that has "phở", and with message.txt, which isn't added yet.
+fn with_pho(scene: fn()) {
+  with_book([("phở", pho)], () => {
+    write_file("message.txt", message)
+    scene()
+  })
+}
+
+// Starts with a book whose file has these bytes.
+fn with_saved_book(file: [u8], scene: fn()) {
+  with_no_book(() => {
+    write_file("recipes.book", file)
     scene()
   })
 }
@@ -19,7 +41,7 @@ fn refused(reason: Str) -> CommandResult {
 }
 
 test "recipes are listed, and read back as they were written" with scenarios {
-  with_tool(() => {
+  with_pho(() => {
     expect run_command("add message.txt") == CommandResult { stdout: "added message\n" }
     expect run_command("list") == CommandResult { stdout: "message\nphở\n" }
     expect run_command("show phở") == CommandResult { stdout: pho }
@@ -30,14 +52,14 @@ test "recipes are listed, and read back as they were written" with scenarios {
 }
 
 test "any text reads back from standard input" (text: Text) with scenarios {
-  with_tool(() => {
+  with_pho(() => {
     expect run_command("add - --name x", input: text).exit_code == 0
     expect run_command("show x") == CommandResult { stdout: text }
   })
 }
 
 test "a marked phrase finds the careful recipe first, and then the message" with scenarios {
-  with_tool(() => {
+  with_pho(() => {
     expect run_command("add message.txt").exit_code == 0
     expect run_command("find nước mắm").stdout == """
       1 passage found:
@@ -51,29 +73,24 @@ test "a marked phrase finds the careful recipe first, and then the message" with
   })
 }
 
-fn with_half_marked_book(scene: fn()) {
-  scenarios.run(main, autostart: false, () => {
-    write_file(
-      "nua.txt",
-      """
-        kho ca voi nuoc mắm va đuong
-        thêm nươc măm cho vừa
-        nước mam ngon
-        nước mâm, nuốc mắm
-        cà tím, đậu hũ
+const half_marked: [(Str, Str)] = [
+  (
+    "nua",
+    """
+      kho ca voi nuoc mắm va đuong
+      thêm nươc măm cho vừa
+      nước mam ngon
+      nước mâm, nuốc mắm
+      cà tím, đậu hũ
 
-        """,
-    )
-    write_file("pho.txt", "Phở bò\nNêm nước mắm và đường.\nPhi hành với dầu.\n")
-    write_file("tin.txt", "dung cho nhieu nuoc mam\n")
-    expect run_command("add nua.txt pho.txt tin.txt")
-      == CommandResult { stdout: "added nua\nadded pho\nadded tin\n" }
-    scene()
-  })
-}
+      """,
+  ),
+  ("pho", "Phở bò\nNêm nước mắm và đường.\nPhi hành với dầu.\n"),
+  ("tin", "dung cho nhieu nuoc mam\n"),
+]
 
 test "half-marked passages are listed between the sure and the unmarked ones" with scenarios {
-  with_half_marked_book(() => {
+  with_book(half_marked, () => {
     expect run_command("find nước mắm").stdout == """
       1 passage found:
         pho:2: Nêm [nước mắm] và đường.
@@ -92,7 +109,7 @@ test "half-marked passages are listed between the sure and the unmarked ones" wi
 }
 
 test "half-marked passages are limited by -n, and give no suggestion" with scenarios {
-  with_half_marked_book(() => {
+  with_book(half_marked, () => {
     expect run_command("find nuoc mắm -n 1").stdout == """
       3 passages found:
         nua:1: kho ca voi [nuoc mắm] va đuong
@@ -114,7 +131,7 @@ test "half-marked passages are limited by -n, and give no suggestion" with scena
 }
 
 test "a search that only finds a half-marked passage succeeds" with scenarios {
-  with_half_marked_book(() => {
+  with_book(half_marked, () => {
     expect run_command("find đầu") == CommandResult {
       stdout: "1 passage with some marks missing, so perhaps other words:\n"
         + "  pho:3: Phi hành với [dầu].\n",
@@ -123,7 +140,7 @@ test "a search that only finds a half-marked passage succeeds" with scenarios {
 }
 
 test "an unmarked phrase is shown with its accented spellings" with scenarios {
-  with_tool(() => {
+  with_pho(() => {
     write_file("bánh.txt", "Bơ\n")
     expect run_command("add message.txt bánh.txt").exit_code == 0
     expect run_command("find bo").stdout == """
@@ -141,26 +158,18 @@ test "an unmarked phrase is shown with its accented spellings" with scenarios {
   })
 }
 
-fn with_book_of_sentences(scene: fn()) {
-  scenarios.run(main, autostart: false, () => {
-    write_file(
-      "canh.txt",
-      "Canh chua\nĐổ nước vào nồi, nhớ cho me. Nếm lại.\nĐể lửa nhỏ. Cho cá vào.\n",
-    )
-    write_file(
-      "kho.txt",
-      "Kho lửa nhỏ.\nCho thêm tiêu, nhớ\ncho hành (lửa nhỏ), cho ớt\nRắc tiêu: xong 🍜 ăn nóng\n",
-    )
-    write_file("nua.txt", "con nhơ!) cho ít thôi, nhơ cho me\n")
-    write_file("tin.txt", "de lua nho.cho ca vao nhe, nho cho me\nngon chua?gui anh… gui ba nua\n")
-    expect run_command("add canh.txt kho.txt nua.txt tin.txt")
-      == CommandResult { stdout: "added canh\nadded kho\nadded nua\nadded tin\n" }
-    scene()
-  })
-}
+const sentences: [(Str, Str)] = [
+  ("canh", "Canh chua\nĐổ nước vào nồi, nhớ cho me. Nếm lại.\nĐể lửa nhỏ. Cho cá vào.\n"),
+  (
+    "kho",
+    "Kho lửa nhỏ.\nCho thêm tiêu, nhớ\ncho hành (lửa nhỏ), cho ớt\nRắc tiêu: xong 🍜 ăn nóng\n",
+  ),
+  ("nua", "con nhơ!) cho ít thôi, nhơ cho me\n"),
+  ("tin", "de lua nho.cho ca vao nhe, nho cho me\nngon chua?gui anh… gui ba nua\n"),
+]
 
 test "a match that runs past a sentence's end isn't listed, counted or suggested" with scenarios {
-  with_book_of_sentences(() => {
+  with_book(sentences, () => {
     expect run_command("find nho cho") == CommandResult {
       stdout: """
         5 passages found:
@@ -207,14 +216,14 @@ test "a match that runs past a sentence's end isn't listed, counted or suggested
 }
 
 test "a phrase that's only met across a sentence's end isn't found" with scenarios {
-  with_book_of_sentences(() => {
+  with_book(sentences, () => {
     expect run_command(each("find chua gui", "find anh gui"))
       == CommandResult { exit_code: 1, stderr: "recipes: no recipe has that phrase\n" }
   })
 }
 
 test "a passage may cross other punctuation, and end where its sentence does" with scenarios {
-  with_book_of_sentences(() => {
+  with_book(sentences, () => {
     expect run_command("find tieu xong an") == CommandResult {
       stdout: """
         1 passage found:
@@ -239,7 +248,7 @@ test "a passage may cross other punctuation, and end where its sentence does" wi
 }
 
 test "a passage that's pasted with its sentence's end is still found" with scenarios {
-  with_book_of_sentences(() => {
+  with_book(sentences, () => {
     expect run_command("find 'Để lửa nhỏ. Cho cá'").stdout == """
       1 passage found:
         canh:3: [Để lửa nhỏ. Cho cá] vào.
@@ -274,7 +283,7 @@ test "the suggestions are those of a plain count" (recipes: [List<(Word, Word)>;
   rows = expected.into_list()
     .sorted_by(row => -row.1.0)
     .map(((spelling, (count, place))) => "{count}  {spelling}  (see {place})")
-  scenarios.run(main, autostart: false, () => {
+  with_no_book(() => {
     for name, lines in recipes {
       write_file(
         "{name}",
@@ -323,7 +332,7 @@ test "each place that find prints opens at its passage or its spelling" (
   typed: Word,
   has_second_word: Bool,
 ) with scenarios {
-  scenarios.run(main, autostart: false, () => {
+  with_no_book(() => {
     for i, words in recipes {
       text = words.map(((gap, word)) => "{gap.text}{word.text}").join("") + "\n\nbờ\nbò Bơ bò"
       expect run_command("add - --name '{similar_names[i]}'", input: text).exit_code == 0
@@ -346,7 +355,7 @@ test "each place that find prints opens at its passage or its spelling" (
 }
 
 test "a search that finds nothing, or can't be made, says so" with scenarios {
-  with_tool(() => {
+  with_pho(() => {
     expect run_command(each("find phố", "find bún", "find bo pho"))
       == CommandResult { exit_code: 1, stderr: "recipes: no recipe has that phrase\n" }
     expect run_command("find ...") == refused("the phrase has no letters or digits to look for")
@@ -354,7 +363,7 @@ test "a search that finds nothing, or can't be made, says so" with scenarios {
 }
 
 test "an accent that's typed beside its letter doesn't find another accent" with scenarios {
-  with_tool(() => {
+  with_pho(() => {
     expect run_command("add - --name ca", input: "cà tím ngon\n").exit_code == 0
     expect run_command("find ca´") == refused("the phrase has a mark that isn't on a letter")
     expect run_command("find ngon^^~").stdout == "1 passage found:\n  ca:1: cà tím [ngon]\n"
@@ -362,7 +371,7 @@ test "an accent that's typed beside its letter doesn't find another accent" with
 }
 
 test "a loose accent or an apostrophe doesn't hide the word that it touches" with scenarios {
-  with_tool(() => {
+  with_pho(() => {
     write_file("pho.txt", "Phở ngonˆˆ\n")
     write_file("tin.txt", "me nau ˇphoˊ ngon lam\nthit ʼnuongʼ \u{2cb}ngon\n")
     expect run_command("add pho.txt tin.txt").exit_code == 0
@@ -382,7 +391,7 @@ test "a loose accent or an apostrophe doesn't hide the word that it touches" wit
 }
 
 test "a passage is opened by its line, and a recipe by its name with fewer marks" with scenarios {
-  with_tool(() => {
+  with_pho(() => {
     expect run_command("show pho --line 3").stdout == "Nêm nước mắm, rồi thái thịt bò.\r\n"
     expect run_command("show pho --line 4") == refused("phở has no line 4")
     expect run_command("show pho --line 0").exit_code == 2
@@ -397,20 +406,15 @@ test "a passage is opened by its line, and a recipe by its name with fewer marks
 const tin = "CA, Duong: ca kho thi de lua nho.\r\nca kho,  ca chua, 2 muong Nuoc mam 🍜\r\n\r\n"
   + "nho cho ca, kho\nme, rac me, them chanh"
 
-fn with_drafting_book(scene: fn()) {
-  scenarios.run(main, autostart: false, () => {
-    write_file("ca-kho.txt", "Cá kho tộ\nƯớp với nước mắm, đường.\nCá kho thì để lửa nhỏ.\n")
-    write_file("goi.txt", "Nướng cá khô rồi xé nhỏ.\nNhớ cho cá, cà chua.\nMẹ rắc mè\nThêm chanh\n")
-    write_file("nua.txt", "nuoc mắm, nuoc mâm, ca khô, duong\nroi xe nhỏ\n")
-    write_file("tin.txt", tin)
-    expect run_command("add ca-kho.txt goi.txt nua.txt tin.txt")
-      == CommandResult { stdout: "added ca-kho\nadded goi\nadded nua\nadded tin\n" }
-    scene()
-  })
-}
+const drafting: [(Str, Str)] = [
+  ("ca-kho", "Cá kho tộ\nƯớp với nước mắm, đường.\nCá kho thì để lửa nhỏ.\n"),
+  ("goi", "Nướng cá khô rồi xé nhỏ.\nNhớ cho cá, cà chua.\nMẹ rắc mè\nThêm chanh\n"),
+  ("nua", "nuoc mắm, nuoc mâm, ca khô, duong\nroi xe nhỏ\n"),
+  ("tin", tin),
+]
 
 test "a draft has the marks that the other recipes agree on, and isn't saved" with scenarios {
-  with_drafting_book(() => {
+  with_book(drafting, () => {
     saved = read_file_bytes("recipes.book")
     expect run_command("draft tin") == CommandResult {
       stdout: "CÁ, Đường: cá kho thì để lửa nhỏ.\r\ncá kho,  cà chua, 2 muong Nước mắm 🍜\r\n\r\n"
@@ -425,7 +429,7 @@ test "a draft has the marks that the other recipes agree on, and isn't saved" wi
 }
 
 test "--why lists what gained marks, what had no winner and what had no votes" with scenarios {
-  with_drafting_book(() => {
+  with_book(drafting, () => {
     expect run_command("draft tin --why").stdout == """
       1: CA -> CÁ (4 of 5, see ca-kho:1)
       1: Duong -> Đường (1 of 1, see ca-kho:2)
@@ -463,10 +467,9 @@ test "--why lists what gained marks, what had no winner and what had no votes" w
 }
 
 test "--why gives a syllable as it's written, commas in counts, and no digits" with scenarios {
-  scenarios.run(main, autostart: false, () => {
-    write_file("a", "Cá, mè, MẸ, mẹ\n".repeat(1200) + "½ muối")
-    write_file("b", "\n".repeat(1000) + "C\u{ad}a, Me, ½, 25, muo\u{301}i, ca\u{301}")
-    expect run_command("add a b").exit_code == 0
+  careful = "Cá, mè, MẸ, mẹ\n".repeat(1200) + "½ muối"
+  mine = "\n".repeat(1000) + "C\u{ad}a, Me, ½, 25, muo\u{301}i, ca\u{301}"
+  with_book([("a", careful), ("b", mine)], () => {
     expect run_command("draft b --why") == CommandResult {
       stdout: "1001: C\u{ad}a -> C\u{ad}á (1,200 of 1,200, see a:1)\n"
         + "1001: Me ? mẹ (2,400, see a:1), mè (1,200, see a:1)\n"
@@ -476,7 +479,7 @@ test "--why gives a syllable as it's written, commas in counts, and no digits" w
 }
 
 test "draft opens and refuses names as show does, and succeeds if it adds nothing" with scenarios {
-  with_tool(() => {
+  with_pho(() => {
     expect run_command("draft pho") == CommandResult { stdout: pho }
     expect run_command("draft bun") == refused("there's no recipe named bun")
     expect run_command("add - --name Phố", input: "").exit_code == 0
@@ -486,7 +489,7 @@ test "draft opens and refuses names as show does, and succeeds if it adds nothin
 }
 
 test "a recipe is only written over on request" with scenarios {
-  with_tool(() => {
+  with_pho(() => {
     write_file("phở.md", "Phở gà")
     expect run_command("add message.txt phở.md")
       == refused("there's already a recipe named phở. Use --replace, or give this one a --name")
@@ -500,7 +503,7 @@ test "a recipe is only written over on request" with scenarios {
 }
 
 test "files with no extension keep their whole names" with scenarios {
-  with_tool(() => {
+  with_pho(() => {
     write_file("1. Phở bò", pho)
     write_file("1. Bún chả", "Bún chả\n")
     write_file("2. Cá kho v1.5", "Cá kho\n")
@@ -520,7 +523,7 @@ fn refused_as_empty(name: Str) -> CommandResult {
 }
 
 test "a pipe whose writer failed doesn't empty a recipe" with scenarios {
-  with_tool(() => {
+  with_pho(() => {
     expect run_command("add - --name phở --replace", input: each("", " \n"))
       == refused_as_empty("phở")
     expect run_command("show phở") == CommandResult { stdout: pho }
@@ -528,14 +531,14 @@ test "a pipe whose writer failed doesn't empty a recipe" with scenarios {
 }
 
 test "a text of loose accents doesn't replace a recipe" with scenarios {
-  with_tool(() => {
+  with_pho(() => {
     expect run_command("add - --name phở --replace", input: "ˆˆ\n") == refused_as_empty("phở")
     expect run_command("show phở") == CommandResult { stdout: pho }
   })
 }
 
 test "a file with no words doesn't empty a recipe, and nothing is added with it" with scenarios {
-  with_tool(() => {
+  with_pho(() => {
     write_file("phở.md", "\u{feff}- …\r\n")
     files = each("message.txt phở.md", "phở.md message.txt")
     expect run_command("add {files} {each("--replace", "")}") == refused_as_empty("phở")
@@ -544,7 +547,7 @@ test "a file with no words doesn't empty a recipe, and nothing is added with it"
 }
 
 test "a text with no words may go under a new name, and be replaced by any other" with scenarios {
-  with_tool(() => {
+  with_pho(() => {
     expect run_command("add - --name x", input: each("", "...\n")).exit_code == 0
     text = each("", " \n", "2", pho)
     expect run_command("add - --name x --replace", input: text)
@@ -554,7 +557,7 @@ test "a text with no words may go under a new name, and be replaced by any other
 }
 
 test "removing a recipe leaves the others" with scenarios {
-  with_tool(() => {
+  with_pho(() => {
     expect run_command("add message.txt").exit_code == 0
     expect run_command("remove pho") == refused("there's no recipe named pho")
     expect run_command("remove phở") == CommandResult { stdout: "removed phở\n" }
@@ -566,7 +569,7 @@ test "removing a recipe leaves the others" with scenarios {
 }
 
 test "stats accounts for the book's bytes" with scenarios {
-  with_tool(() => {
+  with_pho(() => {
     expect read_file_bytes("recipes.book")?.size == 181
 
     // Nine syllables take a byte each. Each has one spelling, so no accent bits are needed.
@@ -588,7 +591,7 @@ test "stats accounts for the book's bytes" with scenarios {
 }
 
 test "what can't be added is refused" with scenarios {
-  with_tool(() => {
+  with_pho(() => {
     expect run_command("add nothing") == refused("nothing: no such file or folder")
     write_file("old.txt", [0x62, 0xf2])  // This is "bò" in Windows-1258.
     expect run_command("add old.txt") == refused("old.txt isn't UTF-8 text. Save it as UTF-8 first")
@@ -603,7 +606,7 @@ fn refused_as_book(file: Str) -> CommandResult {
 }
 
 test "adding all of the book's folder says to leave the book out" with scenarios {
-  with_tool(() => {
+  with_pho(() => {
     expect run_command("add message.txt phở.txt recipes.book") == refused_as_book("recipes.book")
     expect run_command("list").stdout == "phở\n"
   })
@@ -613,7 +616,7 @@ test "adding all of the book's folder says to leave the book out" with scenarios
 // names, one is a recipe's, one is another file's, and one would be refused.
 test "whatever begins as a book does is refused as one, under any name" (kept: u8, tail: List<u8>)
     with scenarios {
-  with_tool(() => {
+  with_pho(() => {
     saved = read_file_bytes("recipes.book") else panic("the book was saved")
     for input in [saved, concat([saved.first_items(4 + Int(kept)), tail])] {
       for file in ["backup", "phở.txt", "message.bak", "copy .book"] {
@@ -631,7 +634,7 @@ test "whatever begins as a book does is refused as one, under any name" (kept: u
 }
 
 test "a name that would pass for another, or for none, is refused" with scenarios {
-  with_tool(() => {
+  with_pho(() => {
     name = each("phở\u{200b}", "ph\u{ad}ở", "\u{200b}", "phở ")
     expect run_command("add message.txt --name '{name}'")
       == refused("message.txt needs a --name that's one line of visible text")
@@ -641,7 +644,7 @@ test "a name that would pass for another, or for none, is refused" with scenario
 const twin_names: List<Text> = ["pho2\u{200d}", "pho2\u{fe0f}", "pho-\u{200c}bo", "pho\u{2800}"]
 
 test "a name can't hide a character after a digit or a dash, or a blank cell" with scenarios {
-  with_tool(() => {
+  with_pho(() => {
     expect run_command("add - --name pho2", input: "bò\n").exit_code == 0
     for name in twin_names {
       expect run_command("add - --name '{name}'", input: "gà\n")
@@ -656,7 +659,7 @@ test "a name can't hide a character after a digit or a dash, or a blank cell" wi
 }
 
 test "twins that are already in a book keep their names, and are shown and removed" with scenarios {
-  with_tool(() => {
+  with_pho(() => {
     names = twin_names + ["pho", "pho2", "pho-bo"]
     write_file(
       "recipes.book",
@@ -674,7 +677,7 @@ test "twins that are already in a book keep their names, and are shown and remov
 }
 
 test "a recipe that an earlier build gave such a name can be opened and removed" with scenarios {
-  with_tool(() => {
+  with_pho(() => {
     write_file("recipes.book", book_file.encode(Map.of_pairs([("phở\u{200b}", "{pho}")])))
     expect run_command(each("show phở", "show 'phở\u{200b}'")).stdout == pho
     expect run_command("remove 'pho\u{31b}\u{309}\u{200b}'").exit_code == 0
@@ -683,7 +686,7 @@ test "a recipe that an earlier build gave such a name can be opened and removed"
 }
 
 test "a missing, wrong or damaged book is reported and left alone" with scenarios {
-  with_tool(() => {
+  with_pho(() => {
     expect run_command("-b other list")
       == refused("there's no book at other. Adding a recipe starts one")
     expect run_command("-b phở.txt add message.txt") == refused("phở.txt isn't a recipe book")
@@ -702,15 +705,8 @@ test "a missing, wrong or damaged book is reported and left alone" with scenario
 const old_book: [u8] = embed "../test/old_book/recipes.book"
 const old_texts = embed "../test/old_book/texts/"
 
-fn with_old_book(scene: fn()) {
-  scenarios.run(main, autostart: false, () => {
-    write_file("recipes.book", old_book)
-    scene()
-  })
-}
-
 test "a book from the first build reads back, before and after a change" with scenarios {
-  with_old_book(() => {
+  with_saved_book(old_book, () => {
     if each(false, true) {
       expect run_command("add - --name new", input: pho).exit_code == 0
     }
@@ -722,7 +718,7 @@ test "a book from the first build reads back, before and after a change" with sc
 
 // This fails if a later build takes syllables apart in a way that the saved forms don't fit.
 test "a book from the first build has each of its lines found as a new book does" with scenarios {
-  with_old_book(() => {
+  with_saved_book(old_book, () => {
     for (name, text) in old_texts {
       write_file(name, text)
       expect run_command("-b new.book add {name}").exit_code == 0
@@ -740,7 +736,7 @@ test "a book from the first build has each of its lines found as a new book does
 }
 
 test "a search stops at a sentence's end in a book from the first build" with scenarios {
-  with_old_book(() => {
+  with_saved_book(old_book, () => {
     expect run_command("find tieu kho").exit_code == 1
     expect run_command("find tieu. kho").stdout.contains("[tiêu. Kho]")
     expect read_file_bytes("recipes.book") == copy old_book
@@ -751,9 +747,8 @@ test "a search stops at a sentence's end in a book from the first build" with sc
 const cut_book: [u8] = embed "../test/old_book/cut-syllables.book"
 
 test "a book whose syllables were cut is mended by adding a recipe again" with scenarios {
-  scenarios.run(main, autostart: false, () => {
+  with_saved_book(cut_book, () => {
     text = "Pha nư\u{ad}ớc mắm\n"
-    write_file("recipes.book", cut_book)
     expect run_command("show sauce").stdout == text
     expect run_command("add - --name sauce", input: text).exit_code == 0
     expect run_command("find nước mắm").stdout
@@ -762,8 +757,7 @@ test "a book whose syllables were cut is mended by adding a recipe again" with s
 }
 
 test "a book whose syllables were cut is drafted from whole ones" with scenarios {
-  scenarios.run(main, autostart: false, () => {
-    write_file("recipes.book", cut_book)
+  with_saved_book(cut_book, () => {
     expect run_command("draft sauce --why").stdout
       == "1: Pha ? not found\n1: nư\u{ad}ớc ? not found\n1: mắm ? not found\n"
   })
@@ -773,8 +767,7 @@ test "a book whose syllables were cut is drafted from whole ones" with scenarios
 const hidden_words_book: [u8] = embed "../test/old_book/hidden-words.book"
 
 test "a book with hidden words reads back, and they're found after any change" with scenarios {
-  scenarios.run(main, autostart: false, () => {
-    write_file("recipes.book", hidden_words_book)
+  with_saved_book(hidden_words_book, () => {
     expect run_command("show pho").stdout == "Phở ngonˆˆ\n"
     expect run_command("show smile").stdout == "ˆˆ\n"
     expect run_command("draft pho --why").stdout == "1: Phở ? not found\n1: ngon ? not found\n"
@@ -800,15 +793,15 @@ test "two commands at once act as if one ran after the other" (
   first: Concurrent,
   second: Concurrent,
 ) with scenarios {
-  with_tool(() => check_concurrent(first.arguments, second.arguments, reads: reads))
+  with_pho(() => check_concurrent(first.arguments, second.arguments, reads: reads))
 }
 
 test "whatever fails during an add, the book is the old one or the new one" with scenarios {
-  with_tool(() => check_all_or_nothing("add message.txt", reads: reads))
+  with_pho(() => check_all_or_nothing("add message.txt", reads: reads))
 }
 
 test "whatever fails during a removal, the book is the old one or the new one" with scenarios {
-  with_tool(() => {
+  with_pho(() => {
     expect run_command("add message.txt").exit_code == 0
     check_all_or_nothing("remove phở", reads: reads)
   })
