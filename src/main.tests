@@ -633,22 +633,23 @@ test "whatever begins as a book does is refused as one, under any name" (kept: u
   })
 }
 
+// Each hides a character after a digit, a dash or a letter, and would pass for another name.
+const twin_names: List<Text> = [
+  "pho2\u{200d}",
+  "pho2\u{fe0f}",
+  "pho-\u{200c}bo",
+  "pho\u{2800}",
+  "phở\u{200b}",
+]
+
 test "a name that would pass for another, or for none, is refused" with scenarios {
   with_pho(() => {
-    name = each("phở\u{200b}", "ph\u{ad}ở", "\u{200b}", "phở ")
-    expect run_command("add message.txt --name '{name}'")
-      == refused("message.txt needs a --name that's one line of visible text")
-  })
-}
-
-const twin_names: List<Text> = ["pho2\u{200d}", "pho2\u{fe0f}", "pho-\u{200c}bo", "pho\u{2800}"]
-
-test "a name can't hide a character after a digit or a dash, or a blank cell" with scenarios {
-  with_pho(() => {
     expect run_command("add - --name pho2", input: "bò\n").exit_code == 0
-    for name in twin_names {
-      expect run_command("add - --name '{name}'", input: "gà\n")
-        == refused("- needs a --name that's one line of visible text")
+    for name in twin_names + ["ph\u{ad}ở", "\u{200b}", "phở "] {
+      for file in ["message.txt", "-"] {
+        expect run_command("add {file} --name '{name}'", input: "gà\n")
+          == refused("{file} needs a --name that's one line of visible text")
+      }
     }
 
     with_emoji = "pho2 ❤\u{fe0f} 👩\u{200d}🍳 1\u{fe0f}\u{20e3}"
@@ -658,30 +659,26 @@ test "a name can't hide a character after a digit or a dash, or a blank cell" wi
   })
 }
 
-test "twins that are already in a book keep their names, and are shown and removed" with scenarios {
-  with_pho(() => {
-    names = twin_names + ["pho", "pho2", "pho-bo"]
-    write_file(
-      "recipes.book",
-      book_file.encode(Map.of(names, name => (copy name, "Đây là {name}"))),
-    )
-    expect run_command("add message.txt").exit_code == 0
-    expect run_command("list").stdout == "message\n{names.sorted().join("\n")}\n"
-    for name in names {
-      expect run_command("show '{name}'") == CommandResult { stdout: "Đây là {name}" }
-      expect run_command("remove '{name}'") == CommandResult { stdout: "removed {name}\n" }
+test "an older book keeps names that are now refused, and they're shown and removed"
+    with scenarios {
+  names = twin_names + ["pho", "pho2", "pho-bo"]
+  with_saved_book(book_file.encode(Map.of(names, name => (copy name, "{pho}{name}"))), () => {
+    is_changed = each(false, true)
+    if is_changed {
+      expect run_command("add - --name message", input: message).exit_code == 0
     }
 
-    expect run_command("list").stdout == "message\n"
-  })
-}
+    added = if is_changed { "message\n" } else { "" }
+    expect run_command("list").stdout == "{added}{names.sorted().join("\n")}\n"
+    expect run_command("show phở").stdout == "{pho}phở\u{200b}"
+    is_decomposed = each(false, true)
+    for name in names {
+      expect run_command("show '{name}'") == CommandResult { stdout: "{pho}{name}" }
+      typed: Text = if is_decomposed { name.replace("ở", "o\u{31b}\u{309}") } else { name }
+      expect run_command("remove '{typed}'") == CommandResult { stdout: "removed {name}\n" }
+    }
 
-test "a recipe that an earlier build gave such a name can be opened and removed" with scenarios {
-  with_pho(() => {
-    write_file("recipes.book", book_file.encode(Map.of_pairs([("phở\u{200b}", "{pho}")])))
-    expect run_command(each("show phở", "show 'phở\u{200b}'")).stdout == pho
-    expect run_command("remove 'pho\u{31b}\u{309}\u{200b}'").exit_code == 0
-    expect run_command("list") == CommandResult {}
+    expect run_command("list") == CommandResult { stdout: added }
   })
 }
 
