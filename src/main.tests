@@ -40,6 +40,12 @@ pub fn refused(reason: Str) -> CommandResult {
   CommandResult { exit_code: 2, stderr: "recipes: {reason}\n" }
 }
 
+pub fn refused_as_empty(name: Str) -> CommandResult {
+  refused(
+    "there's already a recipe named {name}, and even --replace won't swap it for an empty text"
+  )
+}
+
 test "recipes are listed, and read back as they were written" with scenarios {
   with_pho(() => {
     expect run_command("add message.txt") == CommandResult { stdout: "added message\n" }
@@ -55,19 +61,6 @@ test "any text reads back from standard input" (text: Text) with scenarios {
   with_pho(() => {
     expect run_command("add - --name x", input: text).exit_code == 0
     expect run_command("show x") == CommandResult { stdout: text }
-  })
-}
-
-test "a passage is opened by its line, and a recipe by its name with fewer marks" with scenarios {
-  with_pho(() => {
-    expect run_command("show pho --line 3").stdout == "Nêm nước mắm, rồi thái thịt bò.\r\n"
-    expect run_command("show pho --line 4") == refused("phở has no line 4")
-    expect run_command("show pho --line 0").exit_code == 2
-    expect run_command("show phố") == refused("there's no recipe named phố")
-    expect run_command("add message.txt --name Phố").exit_code == 0
-    expect run_command("show pho") == refused("pho could be phở or Phố")
-    expect run_command("add - --name pho", input: "bare").exit_code == 0
-    expect run_command("show pho").stdout == "bare"
   })
 }
 
@@ -146,84 +139,6 @@ test "--why gives a syllable as it's written, commas in counts, and no digits" w
   })
 }
 
-test "draft opens and refuses names as show does, and succeeds if it adds nothing" with scenarios {
-  with_pho(() => {
-    expect run_command("draft pho") == CommandResult { stdout: pho }
-    expect run_command("draft bun") == refused("there's no recipe named bun")
-    expect run_command("add - --name Phố", input: "").exit_code == 0
-    expect run_command("draft phố") == CommandResult {}
-    expect run_command("draft pho") == refused("pho could be phở or Phố")
-  })
-}
-
-test "a recipe is only written over on request" with scenarios {
-  with_pho(() => {
-    write_file("phở.md", "Phở gà")
-    expect run_command("add message.txt phở.md")
-      == refused("there's already a recipe named phở. Use --replace, or give this one a --name")
-    expect run_command("add --replace phở.txt phở.md")
-      == refused("two of those files would both be named phở")
-    expect run_command("add phở.txt").exit_code == 0
-    expect run_command("list").stdout == "phở\n" and run_command("show phở").stdout == pho
-    expect run_command("add --replace phở.md").exit_code == 0
-    expect run_command("show phở").stdout == "Phở gà"
-  })
-}
-
-test "files with no extension keep their whole names" with scenarios {
-  with_pho(() => {
-    write_file("1. Phở bò", pho)
-    write_file("1. Bún chả", "Bún chả\n")
-    write_file("2. Cá kho v1.5", "Cá kho\n")
-    write_file("3. tin.MD", message)
-    expect run_command("add '1. Phở bò'") == CommandResult { stdout: "added 1. Phở bò\n" }
-    expect run_command("add '1. Bún chả' '2. Cá kho v1.5' '3. tin.MD' {each("", "--replace")}")
-      == CommandResult { stdout: "added 1. Bún chả\nadded 2. Cá kho v1.5\nadded 3. tin\n" }
-    expect run_command("list").stdout == "1. Bún chả\n1. Phở bò\n2. Cá kho v1.5\n3. tin\nphở\n"
-    expect run_command("show '1. Phở bò'") == CommandResult { stdout: pho }
-  })
-}
-
-fn refused_as_empty(name: Str) -> CommandResult {
-  refused(
-    "there's already a recipe named {name}, and even --replace won't swap it for an empty text"
-  )
-}
-
-test "a pipe whose writer failed doesn't empty a recipe" with scenarios {
-  with_pho(() => {
-    expect run_command("add - --name phở --replace", input: each("", " \n"))
-      == refused_as_empty("phở")
-    expect run_command("show phở") == CommandResult { stdout: pho }
-  })
-}
-
-test "a text of loose accents doesn't replace a recipe" with scenarios {
-  with_pho(() => {
-    expect run_command("add - --name phở --replace", input: "ˆˆ\n") == refused_as_empty("phở")
-    expect run_command("show phở") == CommandResult { stdout: pho }
-  })
-}
-
-test "a file with no words doesn't empty a recipe, and nothing is added with it" with scenarios {
-  with_pho(() => {
-    write_file("phở.md", "\u{feff}- …\r\n")
-    files = each("message.txt phở.md", "phở.md message.txt")
-    expect run_command("add {files} {each("--replace", "")}") == refused_as_empty("phở")
-    expect run_command("list").stdout == "phở\n" and run_command("show phở").stdout == pho
-  })
-}
-
-test "a text with no words may go under a new name, and be replaced by any other" with scenarios {
-  with_pho(() => {
-    expect run_command("add - --name x", input: each("", "...\n")).exit_code == 0
-    text = each("", " \n", "2", pho)
-    expect run_command("add - --name x --replace", input: text)
-      == CommandResult { stdout: "added x\n" }
-    expect run_command("show x") == CommandResult { stdout: text }
-  })
-}
-
 test "removing a recipe leaves the others" with scenarios {
   with_pho(() => {
     expect run_command("add message.txt").exit_code == 0
@@ -255,98 +170,6 @@ test "stats accounts for the book's bytes" with scenarios {
       """
     expect run_command("remove phở").exit_code == 0
     expect run_command("stats").stdout.starts_with("0 recipes, 0 syllables")
-  })
-}
-
-test "what can't be added is refused" with scenarios {
-  with_pho(() => {
-    expect run_command("add nothing") == refused("nothing: no such file or folder")
-    write_file("old.txt", [0x62, 0xf2])  // This is "bò" in Windows-1258.
-    expect run_command("add old.txt") == refused("old.txt isn't UTF-8 text. Save it as UTF-8 first")
-    expect run_command("add -") == refused("a recipe from standard input needs a --name")
-    expect run_command("add message.txt --name ' '")
-      == refused("message.txt needs a --name that's one line of visible text")
-  })
-}
-
-fn refused_as_book(file: Str) -> CommandResult {
-  refused("{file} is a recipe book, not a recipe. Leave it out")
-}
-
-test "adding all of the book's folder says to leave the book out" with scenarios {
-  with_pho(() => {
-    expect run_command("add message.txt phở.txt recipes.book") == refused_as_book("recipes.book")
-    expect run_command("list").stdout == "phở\n"
-  })
-}
-
-// The book is whole, or damaged anywhere after the four bytes that it begins with. Of its files'
-// names, one is a recipe's, one is another file's, and one would be refused.
-test "whatever begins as a book does is refused as one, under any name" (kept: u8, tail: List<u8>)
-    with scenarios {
-  with_pho(() => {
-    saved = read_file_bytes("recipes.book") else panic("the book was saved")
-    for input in [saved, concat([saved.first_items(4 + Int(kept)), tail])] {
-      for file in ["backup", "phở.txt", "message.bak", "copy .book"] {
-        write_file(file, input)
-        for arguments in ["'{file}' message.txt", "message.txt '{file}' --replace"] {
-          expect run_command("add {arguments}") == refused_as_book(file)
-        }
-      }
-
-      expect run_command("add - --name phở --replace", input: input) == refused_as_book("-")
-    }
-
-    expect read_file_bytes("recipes.book") == saved
-  })
-}
-
-// Each hides a character after a digit, a dash or a letter, and would pass for another name.
-const twin_names: List<Text> = [
-  "pho2\u{200d}",
-  "pho2\u{fe0f}",
-  "pho-\u{200c}bo",
-  "pho\u{2800}",
-  "phở\u{200b}",
-]
-
-test "a name that would pass for another, or for none, is refused" with scenarios {
-  with_pho(() => {
-    expect run_command("add - --name pho2", input: "bò\n").exit_code == 0
-    for name in twin_names + ["ph\u{ad}ở", "\u{200b}", "phở "] {
-      for file in ["message.txt", "-"] {
-        expect run_command("add {file} --name '{name}'", input: "gà\n")
-          == refused("{file} needs a --name that's one line of visible text")
-      }
-    }
-
-    with_emoji = "pho2 ❤\u{fe0f} 👩\u{200d}🍳 1\u{fe0f}\u{20e3}"
-    expect run_command("add - --name '{with_emoji}'", input: "gà\n")
-      == CommandResult { stdout: "added {with_emoji}\n" }
-    expect run_command("list").stdout == "pho2\n{with_emoji}\nphở\n"
-  })
-}
-
-test "an older book keeps names that are now refused, and they're shown and removed"
-    with scenarios {
-  names = twin_names + ["pho", "pho2", "pho-bo"]
-  with_saved_book(book_file.encode(Map.of(names, name => (copy name, "{pho}{name}"))), () => {
-    is_changed = each(false, true)
-    if is_changed {
-      expect run_command("add - --name message", input: message).exit_code == 0
-    }
-
-    added = if is_changed { "message\n" } else { "" }
-    expect run_command("list").stdout == "{added}{names.sorted().join("\n")}\n"
-    expect run_command("show phở").stdout == "{pho}phở\u{200b}"
-    is_decomposed = each(false, true)
-    for name in names {
-      expect run_command("show '{name}'") == CommandResult { stdout: "{pho}{name}" }
-      typed: Text = if is_decomposed { name.replace("ở", "o\u{31b}\u{309}") } else { name }
-      expect run_command("remove '{typed}'") == CommandResult { stdout: "removed {name}\n" }
-    }
-
-    expect run_command("list") == CommandResult { stdout: added }
   })
 }
 
