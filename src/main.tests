@@ -1,7 +1,6 @@
-// These tests run the real main on a simulated machine.
-import server/scenarios {
-  CommandResult, check_all_or_nothing, check_concurrent, read_file_bytes, run_command, write_file,
-}
+// Helpers that run the real main on a simulated machine, and one test of the commands together.
+// The rest are in commands/, with a file for each subject.
+import server/scenarios { CommandResult, run_command, write_file }
 
 pub const pho = "Phở bò\r\n\r\nNêm nước mắm, rồi thái thịt bò.\r\n"
 pub const message = "con nho mua nuoc mam va thit bo nhe"
@@ -46,97 +45,46 @@ pub fn refused_as_empty(name: Str) -> CommandResult {
   )
 }
 
-test "recipes are listed, and read back as they were written" with scenarios {
-  with_pho(() => {
-    expect run_command("add message.txt") == CommandResult { stdout: "added message\n" }
-    expect run_command("list") == CommandResult { stdout: "message\nphở\n" }
-    expect run_command("show phở") == CommandResult { stdout: pho }
-    expect run_command("show pho\u{31b}\u{309}") == CommandResult { stdout: pho }
-    expect run_command("show message") == CommandResult { stdout: message }
-    expect run_command("show bún") == refused("there's no recipe named bún")
-  })
-}
+test "recipes are added, found, drafted, shown and removed in a book of one's own" with scenarios {
+  with_no_book(() => {
+    write_file(
+      "Cá kho.txt",
+      "Cá kho\r\n\r\nHoà đường với nước mắm, rồi rưới lên cá và kho lửa nhỏ cho tới khi cạn\r\n"
+        + "1/2 kg thịt\r\n",
+    )
+    write_file("Cá khô.txt", "Cá khô\nHòa \u{d0}ường, nướng cá\n")
+    write_file("tin.txt", "hoa duong, them thit")
+    expect run_command("-b me.book add 'Cá kho.txt' 'Cá khô.txt' tin.txt")
+      == CommandResult { stdout: "added Cá kho\nadded Cá khô\nadded tin\n" }
+    expect run_command("-b me.book find hoa duong") == CommandResult {
+      stdout: """
+        3 passages found:
+          Cá kho:3: [Hoà đường] với nước mắm, rồi rưới lên cá và …
+          Cá khô:2: [Hòa \u{d0}ường], nướng cá
+          tin:1: [hoa duong], them thit
 
-test "any text reads back from standard input" (text: Text) with scenarios {
-  with_pho(() => {
-    expect run_command("add - --name x", input: text).exit_code == 0
-    expect run_command("show x") == CommandResult { stdout: text }
-  })
-}
+        Spellings with more marks:
+          1  hoà đường  (see Cá kho:3)
+          1  hòa đường  (see Cá khô:2)
 
-test "removing a recipe leaves the others" with scenarios {
-  with_pho(() => {
-    expect run_command("add message.txt").exit_code == 0
-    expect run_command("remove pho") == refused("there's no recipe named pho")
-    expect run_command("remove phở") == CommandResult { stdout: "removed phở\n" }
-    expect run_command("list").stdout == "message\n"
-    expect run_command("show message").stdout == message
-    expect run_command("remove message").exit_code == 0
-    expect run_command("list") == CommandResult {}
-  })
-}
+        """,
+    }
 
-test "stats accounts for the book's bytes" with scenarios {
-  with_pho(() => {
-    expect read_file_bytes("recipes.book")?.size == 181
+    expect run_command("-b me.book draft tin --why") == CommandResult {
+      stdout: """
+        1: hoa ? hoà (1, see Cá kho:3), hòa (1, see Cá khô:2)
+        1: duong -> đường (2 of 2, see Cá kho:3)
+        1: them ? not found
+        1: thit ? not found
 
-    // Nine syllables take a byte each. Each has one spelling, so no accent bits are needed.
-    expect run_command("stats").stdout == """
-      1 recipe, 9 syllables, 8 bare forms, 8 spellings
+        """,
+    }
 
-                                bytes  bits a syllable
-      as written                   58             51.6
-      as stored                   181            160.9
-        bare syllables              9              8.0
-        accents and capitals        0              0.0
-        spaces and punctuation      3              2.7
-        word lists and names      169            150.2
-
-      """
-    expect run_command("remove phở").exit_code == 0
-    expect run_command("stats").stdout.starts_with("0 recipes, 0 syllables")
-  })
-}
-
-test "a missing, wrong or damaged book is reported and left alone" with scenarios {
-  with_pho(() => {
-    expect run_command("-b other list")
-      == refused("there's no book at other. Adding a recipe starts one")
-    expect run_command("-b phở.txt add message.txt") == refused("phở.txt isn't a recipe book")
-
-    var damaged = read_file_bytes("recipes.book") else panic("the book was saved")
-    damaged[damaged.size / 2] ^= 1
-    write_file("recipes.book", damaged)
-    expect run_command(each("list", "show phở", "find pho", "draft phở", "add message.txt"))
-      == refused("recipes.book is damaged, and has been left as it is")
-    expect read_file_bytes("recipes.book") == damaged
-  })
-}
-
-table Concurrent | arguments: Str {
-  add            | "add message.txt"
-  replace        | "add message.txt --replace --name phở"
-  show           | "show phở"
-  draft          | "draft phở"
-  remove         | "remove phở"
-}
-
-const reads: List<Text> = ["list", "show phở", "show message"]
-
-test "two commands at once act as if one ran after the other" (
-  first: Concurrent,
-  second: Concurrent,
-) with scenarios {
-  with_pho(() => check_concurrent(first.arguments, second.arguments, reads: reads))
-}
-
-test "whatever fails during an add, the book is the old one or the new one" with scenarios {
-  with_pho(() => check_all_or_nothing("add message.txt", reads: reads))
-}
-
-test "whatever fails during a removal, the book is the old one or the new one" with scenarios {
-  with_pho(() => {
-    expect run_command("add message.txt").exit_code == 0
-    check_all_or_nothing("remove phở", reads: reads)
+    expect run_command("-b me.book show 'ca khô' --line 2")
+      == CommandResult { stdout: "Hòa \u{d0}ường, nướng cá\n" }
+    expect run_command("-b me.book show 'ca kho'") == refused("ca kho could be Cá kho or Cá khô")
+    expect run_command("-b me.book remove 'ca khô'") == refused("there's no recipe named ca khô")
+    expect run_command("-b me.book remove 'Cá kho'") == CommandResult { stdout: "removed Cá kho\n" }
+    expect run_command("-b me.book draft tin") == CommandResult { stdout: "hòa đường, them thit" }
   })
 }
