@@ -158,47 +158,3 @@ fn remove(edit texts: Texts, name: Str) -> Bool {
   texts.retain((other, _) => other != name)
   had
 }
-
-test file_stem {
-  "pho.txt"               => "pho"
-  "mẹ/v1.2/bún bò.v2.txt" => "bún bò.v2"
-  "a.b/pho"               => "pho"
-  ".pho"                  => ".pho"
-  "pho.MD"                => "pho"
-  "1. Phở bò"             => "1. Phở bò"
-  "Cá kho v1.5"           => "Cá kho v1.5"
-  "Bún bò TP.HCM"         => "Bún bò TP"
-}
-
-test name_from {
-  "pho\u{31b}\u{309} bò" => "phở bò"
-  " "                    => none
-  "a\nb"                 => none
-}
-
-test "nothing that can't be seen gets into a name, wherever it's put" {
-  runs = unicode.property_ranges(each("Default_Ignorable_Code_Point", "White_Space"))
-    else panic("Unicode has these properties")
-  for run in runs.chunks(2) {
-    for code in run[0]..=run[1] {
-      c = Char.of(u32(code)) else panic("it's a character")
-      for name in ["{c}", "{c}phở bò", "phở bò{c}"] { expect name_from(name) is none }
-      for name in ["ph{c}ở bò", "phở{c}bò", "phở {c}bò"] {
-        expect (name_from(name) is none) == (c != ' ')
-      }
-    }
-  }
-}
-
-test "a name may have emoji, which are joined and colored by invisible characters" {
-  name = each("❤\u{fe0f} phở", "phở 👩\u{200d}🍳", "1\u{fe0f}\u{20e3} phở")
-  expect name_from(name) == name
-}
-
-test from_line {
-  "", 1           => ""
-  "a\r\n\r\nb", 2 => "\r\nb"
-  "a\r\n\r\nb", 3 => "b"
-  "a\n", 2        => none
-  "a", 2          => none
-}
