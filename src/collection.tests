@@ -1,4 +1,5 @@
 import unicode
+import ./helpers { chars_with }
 
 test file_stem {
   "pho.txt"               => "pho"
@@ -32,16 +33,6 @@ test "a file's name loses its extension and nothing else, whatever follows its l
   }
 }
 
-fn chars_with(property: Str) -> Set<Char> {
-  runs = unicode.property_ranges(property) else panic("Unicode has this property")
-  var chars = Set<Char>()
-  for run in runs.chunks(2) {
-    for code in run[0]..=run[1] { chars.add(Char.of(u32(code)) else panic("it's a character")) }
-  }
-
-  chars
-}
-
 test name_from {
   "pho\u{31b}\u{309} bò" => "phở bò"
   " "                    => none
@@ -49,15 +40,10 @@ test name_from {
 }
 
 test "nothing that can't be seen gets into a name, wherever it's put" {
-  runs = unicode.property_ranges(each("Default_Ignorable_Code_Point", "White_Space"))
-    else panic("Unicode has these properties")
-  for run in runs.chunks(2) {
-    for code in run[0]..=run[1] {
-      c = Char.of(u32(code)) else panic("it's a character")
-      for name in ["{c}", "{c}phở bò", "phở bò{c}"] { expect name_from(name) is none }
-      for name in ["ph{c}ở bò", "phở{c}bò", "phở {c}bò"] {
-        expect (name_from(name) is none) == (c != ' ')
-      }
+  for c in chars_with(each("Default_Ignorable_Code_Point", "White_Space")) {
+    for name in ["{c}", "{c}phở bò", "phở bò{c}"] { expect name_from(name) is none }
+    for name in ["ph{c}ở bò", "phở{c}bò", "phở {c}bò"] {
+      expect (name_from(name) is none) == (c != ' ')
     }
   }
 }

@@ -1,7 +1,7 @@
-fn one(text: Str) -> Texts { Map.of_pairs([("a", "{text}")]) }
+import ./helpers { book_of, one_recipe }
 
 test "a small book, worked by hand" {
-  packed = pack(one("cá bò bò bơ"))
+  packed = book_of("cá bò bò bơ")
   expect packed.forms.map(form => "{form.bare}: {form.spellings.join(" ")}")
     == ["bo: bò bơ", "ca: cá"]
   expect packed.gaps == [" ", ""]
@@ -14,7 +14,7 @@ test "a small book, worked by hand" {
 test "any texts read back exactly" (texts: Texts) { expect pack(texts).texts() == texts }
 
 test "capitals, Unicode forms, line endings and odd characters read back exactly" {
-  texts = one(
+  texts = one_recipe(
     each(
       "",
       "\n",
@@ -27,12 +27,12 @@ test "capitals, Unicode forms, line endings and odd characters read back exactly
 }
 
 test "a book with enough forms for three-byte numbers reads back" {
-  texts = one(List.filled_by(5000, n => "{n}{" ".repeat(n % 40)},").join(""))
+  texts = one_recipe(List.filled_by(5000, n => "{n}{" ".repeat(n % 40)},").join(""))
   expect pack(texts).texts() == texts
 }
 
 test "streams that don't fit the book are refused" {
-  packed = pack(one("cá bò bò bơ"))
+  packed = book_of("cá bò bò bơ")
   good = packed.recipes["a"]
   for streams in [
     Streams { ..good, bare: [2, 0, 0, 0] },
@@ -46,7 +46,7 @@ test "streams that don't fit the book are refused" {
 }
 
 test "a codeword for a spelling that the book doesn't list is refused" {
-  var packed = pack(one("cá bò bò bơ"))
+  var packed = book_of("cá bò bò bơ")
   packed.forms[0].spellings.truncate(1)
   expect packed.unpack(packed.recipes["a"]) fails book.Damaged {}
 }

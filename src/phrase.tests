@@ -1,9 +1,9 @@
-import unicode
+import ./helpers { book_of, chars_with }
 import ./packing
 import ./search { Place }
 
 fn matches(phrase: Str, text: Str) -> List<Match> {
-  book = packing.pack(Map.of_pairs([("a", "{text}")]))
+  book = book_of(text)
   prepared = Phrase.in_book(parse(phrase), book) else return []
   found = prepared.search(book.recipes["a"]) else return []
   found.matches
@@ -83,13 +83,8 @@ test "a step that's numbered with a keycap emoji is found by pasting it" {
 }
 
 test "no emoji, or part of one, is taken for a letter or a mark" {
-  runs = unicode.property_ranges(each("Emoji", "Emoji_Component"))
-    else panic("Unicode has these properties")
-  for run in runs.chunks(2) {
-    for code in run[0]..=run[1] {
-      c = Char.of(u32(code)) else panic("it's a character")
-      if not c.is_digit() { expect parse("{c}Ướp{c} {c} 2{c} cá") == parse("Ướp 2 cá") }
-    }
+  for c in chars_with(each("Emoji", "Emoji_Component")) {
+    if not c.is_digit() { expect parse("{c}Ướp{c} {c} 2{c} cá") == parse("Ướp 2 cá") }
   }
 }
 

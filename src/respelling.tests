@@ -1,3 +1,4 @@
+import ./helpers { chars_with }
 import ./suggestions
 
 test respell {
@@ -20,13 +21,9 @@ test respell {
 
 // Some letters fall into several, and some have a capital that doesn't lead back to them.
 test "any letter is kept, and its tidied spelling has the same marks" {
-  runs = unicode.category_ranges("L") else panic("Unicode has letters")
-  for run in runs.chunks(2) {
-    for code in run[0]..=run[1] {
-      c = Char.of(u32(code)) else panic("it's a character")
-      spelling = suggestions.tidy("a\u{301}{c}")
-      expect marks.read(spelling) == marks.read("a\u{301}{c}")
-      expect respell("A{c}", spelling) == unicode.nfc("Á{c}")
-    }
+  for c in chars_with("L") {
+    spelling = suggestions.tidy("a\u{301}{c}")
+    expect marks.read(spelling) == marks.read("a\u{301}{c}")
+    expect respell("A{c}", spelling) == unicode.nfc("Á{c}")
   }
 }

@@ -1,9 +1,8 @@
-import unicode
+import ./helpers { book_of, ranges_with }
 import ./packing
 
 fn excerpts(typed: Str, text: Str) -> List<Text> {
-  book = packing.pack(Map.of_pairs([("a", "{text}")]))
-  find(book, phrase.parse(typed), 100).sure.shown.map(passage => copy passage.excerpt)
+  find(book_of(text), phrase.parse(typed), 100).sure.shown.map(passage => copy passage.excerpt)
 }
 
 test "an excerpt is the match's own line, tidied and safe to print" {
@@ -20,8 +19,13 @@ test "a long line is cut down to the match's surroundings" {
     == ["… 1 2 3 4 5 6 7 8 [x] 1 2 3 4 5 6 7 8 …"]
 }
 
+// Fifty copies of a text, named "00" to "49" and put in the book backward.
+fn book_of_copies(text: Str) -> Book {
+  packing.pack(Map.of_pairs(List.filled_by(50, n => ((49 - n).zero_pad(2), "{text}"))))
+}
+
 test "with more recipes than parts, all are counted and the first by name are shown" {
-  book = packing.pack(Map.of_pairs(List.filled_by(50, n => ("{(49 - n).zero_pad(2)}", "cá\nca"))))
+  book = book_of_copies("cá\nca")
   limit = each(0, 1, 7, 50, 99)
   found = find(book, phrase.parse("cá"), limit)
   expect found.sure.total == 50 and found.unmarked.total == 50
@@ -30,7 +34,7 @@ test "with more recipes than parts, all are counted and the first by name are sh
 }
 
 test "half-marked passages are counted and limited in the same way" {
-  book = packing.pack(Map.of_pairs(List.filled_by(50, n => ("{(49 - n).zero_pad(2)}", "dầu"))))
+  book = book_of_copies("dầu")
   limit = each(0, 1, 7, 50, 99)
   found = find(book, phrase.parse("đầu"), limit)
   expect found.partial.total == 50 and found.sure.total == 0 and found.unmarked.total == 0
@@ -77,19 +81,16 @@ test "syllables that were never seen together aren't suggested" {
   expect suggested("ca kho", ["cá rô, tôm khô, ca kho", "cá", "khô", "cá\n\nkhô"]).is_empty()
 }
 
-// Unicode's own list of the characters that show as nothing, as the two ends of each run.
-fn invisible_runs() -> List<Int> {
-  unicode.property_ranges("Default_Ignorable_Code_Point") else panic("Unicode has this property")
-}
+// Unicode's own list of the characters that show as nothing. A range is drawn first, since one of
+// them has nearly all of the characters.
+const invisible_ranges: List<List<Char>> = ranges_with("Default_Ignorable_Code_Point")
 
 // Puts an invisible character into the text for each of these numbers, which choose what and where.
 fn with_invisibles(text: Str, choices: [(u8, u8, u8)]) -> Text {
-  runs = invisible_runs()
   var chars = text.char_list()
-  for (place, run, offset) in choices {
-    first = 2 * (run % (runs.size / 2))
-    code = min(runs[first] + offset, runs[first + 1])
-    chars.insert(place % (chars.size + 1), Char.of(u32(code)) else panic("it's a character"))
+  for (place, drawn, offset) in choices {
+    range = invisible_ranges[drawn % invisible_ranges.size]
+    chars.insert(place % (chars.size + 1), range[min(Int(offset), range.size - 1)])
   }
 
   chars.map(c => "{c}").join("")
@@ -97,7 +98,7 @@ fn with_invisibles(text: Str, choices: [(u8, u8, u8)]) -> Text {
 
 // What a search tells the user, apart from the excerpts.
 fn outcome(typed: Str, text: Str) -> (List<Int>, List<Int>, List<Int>, List<Text>) {
-  found = find(packing.pack(Map.of_pairs([("a", "{text}")])), phrase.parse(typed), 100)
+  found = find(book_of(text), phrase.parse(typed), 100)
   (
     found.sure.shown.map(passage => passage.place.line),
     found.partial.shown.map(passage => passage.place.line),
