@@ -3,7 +3,7 @@ import ./book { Texts }
 import ./layout { Word }
 import ./marks { Syllable }
 import ./respelling
-import ./suggestions { Suggestion }
+import ./sightings { SpellingCount }
 import ./votes { Poll }
 
 pub type Verdict =
@@ -47,7 +47,7 @@ pub fn of(name: Str, texts: Texts) -> Draft {
   Draft { first_gap: recipe.first_gap, choices }
 }
 
-fn decide(written: Str, ranked: [Suggestion]) -> Verdict {
+fn decide(written: Str, ranked: [SpellingCount]) -> Verdict {
   claim (result is :not_found) == ranked.is_empty()
 
   // The leader wins just if it has four votes for each one that the others have.

@@ -1,6 +1,7 @@
 import ./helpers { book_of, chars_with }
 import ./packing
-import ./search { Place }
+import ./search
+import ./sightings { Place }
 
 fn matches(phrase: Str, text: Str) -> List<Match> {
   book = book_of(text)

@@ -1,7 +1,7 @@
 // Words the results for the terminal.
 import ./draft { Choice, Draft }
-import ./search { Findings, Passages, Place }
-import ./suggestions { Suggestion }
+import ./search { Findings, Passages }
+import ./sightings { Place, SpellingCount }
 import ./syllables
 
 pub fn findings(found: Findings) -> Text {
@@ -22,7 +22,7 @@ fn add_passages(edit text: Text, passages: Passages, sort: Str) {
 }
 
 // Only the counts are lined up, since one spelling may be far longer than the rest.
-fn add_suggestions(edit text: Text, ranked: [Suggestion]) {
+fn add_suggestions(edit text: Text, ranked: [SpellingCount]) {
   commonest = ranked.first() else return
   width = commonest.count.with_commas().size
   add_heading(edit text, "Spellings with more marks")
@@ -63,8 +63,6 @@ fn reason_for(choice: Choice) -> Text? {
   }
 }
 
-fn see(suggestion: Suggestion) -> Text {
-  "see {cite(Place { recipe: suggestion.recipe, line: suggestion.line })}"
-}
+fn see(counted: SpellingCount) -> Text { "see {cite(counted.first)}" }
 
 fn cite(place: Place) -> Text { "{place.recipe}:{place.line}" }

@@ -3,12 +3,12 @@ import parallel
 import ./book { Book, Recipe }
 import ./excerpt
 import ./phrase { Match, Phrase, Typed }
+import ./sightings { Place }
 import ./suggestions { Tally }
 
 // The recipes are split into this many runs, whose findings are joined in order.
 const parts = 16
 
-pub data Place { recipe: Text, line: Int }
 pub data Passage { place: Place, excerpt: Text }
 
 // `shown` has the first few of the `total` that were found.

@@ -46,7 +46,7 @@ fn suggested(typed: Str, texts: [Str]) -> List<Text> {
   book = packing.pack(Map.of_pairs(List.filled_by(texts.size, n => ("{n}", "{texts[n]}"))))
   find(book, phrase.parse(typed), 0).spellings
     .ranked()
-    .map(seen => "{seen.count} {seen.spelling} {seen.recipe}:{seen.line}")
+    .map(seen => "{seen.count} {seen.spelling} {seen.first.recipe}:{seen.first.line}")
 }
 
 test "spellings are counted whatever their capitals, spacing and Unicode form" {

@@ -4,15 +4,11 @@ import unicode
 import ./book { Recipe }
 import ./excerpt
 import ./phrase { Match }
+import ./sightings { Place, Sightings, SpellingCount }
 import ./syllables
 
-pub data Suggestion { spelling: Text, count: Int, recipe: Text, line: Int }
-
-// How often some text was seen, and where that first was.
-data Sightings { count: Int, recipe: Text, line: Int }
-
 // Texts are counted just as they're written, so that each is tidied only once, at the end.
-pub type Tally { seen: Map<Text, Sightings> = Map() }
+pub type Tally { seen: Map<Text, Sightings<Place>> = Map() }
 
 pub fn Tally.new() -> Tally { Tally {} }
 
@@ -26,29 +22,29 @@ pub fn Tally.note(edit self, name: Str, recipe: Recipe, found: Match) {
     written.add(recipe.syllable(at))
   }
 
-  @seen.get_or_insert_by(written, () => Sightings {
-    count: 0,
-    recipe: name,
-    line: found.line,
-  }).count += 1
+  edit seen = @seen.get_or_insert_by(written, () => {
+    Sightings { count: 0, first: Place { recipe: name, line: found.line } }
+  })
+
+  seen.count += 1
 }
 
 pub fn Tally.join(edit self, later: Tally) {
-  for written, sightings in later.seen { @add(written, sightings) }
+  for written, seen in later.seen { @add(written, seen) }
 }
 
-fn Tally.add(edit self, text: Str, sightings: Sightings) {
-  @seen.get_or_insert(text, Sightings { ..sightings, count: 0 }).count += sightings.count
+fn Tally.add(edit self, text: Str, seen: Sightings<Place>) {
+  @seen.get_or_insert(text, Sightings { ..seen, count: 0 }).count += seen.count
 }
 
 // Returns the spellings from the commonest down, and in the order they were seen where they tie.
 // Those that differ only in capitals, spacing, invisible characters or Unicode form count as one.
-pub fn Tally.ranked(self) -> List<Suggestion> {
+pub fn Tally.ranked(self) -> List<SpellingCount> {
   var tidied = Tally {}
-  for written, sightings in @seen { tidied.add(tidy(written), sightings) }
+  for written, seen in @seen { tidied.add(tidy(written), seen) }
 
   var ranked = tidied.seen.map((spelling, seen) => {
-    Suggestion { spelling, count: seen.count, recipe: seen.recipe, line: seen.line }
+    SpellingCount { spelling, count: seen.count, first: seen.first }
   })
 
   ranked.sort_by_int(suggestion => -suggestion.count)

@@ -7,25 +7,24 @@ import parallel
 import ./book { Texts }
 import ./layout { Word }
 import ./lexicon { Lexicon }
-import ./suggestions { Suggestion }
+import ./sightings { Place, Sightings, SpellingCount }
 
 const longest_stretch = 3
 
 // The spellings that got a syllable's votes, from the commonest down, each with its first vote.
-pub type Poll = Frozen<List<Suggestion>>
+pub type Poll = Frozen<List<SpellingCount>>
 
 // The lexicon's numbers for some syllables in a row, or for their bare forms.
 type Run = List<Size>
 
-// `recipe` is a position among the sorted names, and `word` is one in that recipe.
-data Place { recipe: Int, word: Int, line: Int }
-
-data Sightings { count: Int, first: Place }
+// A syllable of the book, in numbers that are cheap to copy and compare. `recipe` counts along the
+// sorted names, and `word` along that recipe.
+data Position { recipe: Int, word: Int, line: Int }
 
 type Sources {
   names: List<Text>,
   lexicon: Lexicon = Lexicon.new(),
-  runs: Map<Run, Map<Run, Sightings>> = Map(),  // by bare forms, and then by spellings
+  runs: Map<Run, Map<Run, Sightings<Position>>> = Map(),  // by bare forms, and then by spellings
 }
 
 // Returns a poll for each of these words, which are those of the recipe with this name.
@@ -74,7 +73,7 @@ fn Sources.read(edit self, recipe: Int, text: Str) {
     marked = @spellings_of(line).count(spelling => @lexicon.is_marked(spelling))
     for chain in line.chunks_by(each => each.chain) {
       if 2 * marked >= line.size {
-        @note(@spellings_of(chain), Place { recipe, word, line: chain[0].line })
+        @note(@spellings_of(chain), Position { recipe, word, line: chain[0].line })
       }
 
       word += chain.size
@@ -82,12 +81,12 @@ fn Sources.read(edit self, recipe: Int, text: Str) {
   }
 }
 
-fn Sources.note(edit self, chain: [Size], place: Place) {
+fn Sources.note(edit self, chain: [Size], position: Position) {
   forms = @forms_of(chain)
   for start in 0..chain.size {
     for end in start + 1..=chain.size {
       edit spelled = @runs.get(forms[start..end]) else break
-      first = Place { ..place, word: place.word + start }
+      first = Position { ..position, word: position.word + start }
       spelled.get_or_insert(chain[start..end], Sightings { count: 0, first }).count += 1
     }
   }
@@ -103,12 +102,12 @@ fn Sources.poll(self, chain: [Size], at: Int) -> Poll {
 }
 
 // Returns the votes for a syllable from its stretches of this size, by spelling.
-fn Sources.votes(self, chain: [Size], at: Int, size: Int) -> Map<Size, Sightings> {
-  var votes = Map<Size, Sightings>()
+fn Sources.votes(self, chain: [Size], at: Int, size: Int) -> Map<Size, Sightings<Position>> {
+  var votes = Map<Size, Sightings<Position>>()
   earliest = max(at + 1 - size, 0)
   for start in earliest..=min(at, chain.size - size) {
     @for_each_source(chain[start..start + size], (run, seen) => {
-      first = Place { ..seen.first, word: seen.first.word + at - start }
+      first = Position { ..seen.first, word: seen.first.word + at - start }
       edit vote = votes.get_or_insert(run[at - start], Sightings { count: 0, first })
       vote.count += seen.count
       if first.order() < vote.first.order() { vote.first = first }
@@ -126,7 +125,7 @@ fn Sources.votes(self, chain: [Size], at: Int, size: Int) -> Map<Size, Sightings
   votes
 }
 
-fn Sources.for_each_source(self, mine: [Size], visit: fn([Size], Sightings)) {
+fn Sources.for_each_source(self, mine: [Size], visit: fn([Size], Sightings<Position>)) {
   spelled = @runs[@forms_of(mine)]
   if spelled.is_empty() { return }
 
@@ -136,14 +135,17 @@ fn Sources.for_each_source(self, mine: [Size], visit: fn([Size], Sightings)) {
   }
 }
 
-fn Sources.rank(self, votes: Map<Size, Sightings>) -> Poll {
+fn Sources.rank(self, votes: Map<Size, Sightings<Position>>) -> Poll {
   ranked = votes.entry_list().sorted_by(vote => (-vote.value.count, vote.value.first.order()))
-  Frozen.of(ranked.map(vote => Suggestion {
+  Frozen.of(ranked.map(vote => SpellingCount {
     spelling: @lexicon.spelling(vote.key),
     count: vote.value.count,
-    recipe: @names[vote.value.first.recipe],
-    line: vote.value.first.line,
+    first: @place_of(vote.value.first),
   }))
 }
 
-fn Place.order(self) -> (Int, Int) { (@recipe, @word) }
+fn Sources.place_of(self, position: Position) -> Place {
+  Place { recipe: @names[position.recipe], line: position.line }
+}
+
+fn Position.order(self) -> (Int, Int) { (@recipe, @word) }

@@ -4,7 +4,9 @@ fn polls(mine: Str, others: [Str]) -> List<Text> {
   var texts: Texts = Map.of_pairs([("mine", "{mine}")])
   for i, text in reverse others { texts["{i}"] = text }
   count(layout.of(mine).words, "mine", texts).map(poll => {
-    poll.value.map(vote => "{vote.count} {vote.spelling} {vote.recipe}:{vote.line}").join(", ")
+    poll.value
+      .map(vote => "{vote.count} {vote.spelling} {vote.first.recipe}:{vote.first.line}")
+      .join(", ")
   })
 }
 
