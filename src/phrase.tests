@@ -207,6 +207,6 @@ test "several recipes, whose forms take up to three bytes, are searched as the m
     expect found.unmarked.shown.map(passage => copy passage.place) == unmarked
     expect found.sure.total == sure.size and found.unmarked.total == unmarked.size
     expect found.partial.total == partial.size
-    expect found.spellings.ranked().sum(suggestion => suggestion.count) == suggested
+    expect found.suggestions.ranked().sum(suggestion => suggestion.count) == suggested
   }
 }

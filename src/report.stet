@@ -9,7 +9,7 @@ pub fn findings(found: Findings) -> Text {
   add_passages(edit text, found.sure, "found")
   add_passages(edit text, found.partial, "with some marks missing, so perhaps other words")
   add_passages(edit text, found.unmarked, "written without marks, so perhaps other words")
-  add_suggestions(edit text, found.spellings.ranked())
+  add_suggestions(edit text, found.suggestions.ranked())
   text
 }
 

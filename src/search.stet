@@ -4,7 +4,7 @@ import ./book { Book, Recipe }
 import ./excerpt
 import ./phrase { Match, Phrase, Typed }
 import ./sightings { Place }
-import ./suggestions { Tally }
+import ./suggestions { Suggestions }
 
 // The recipes are split into this many runs, whose findings are joined in order.
 const parts = 16
@@ -15,10 +15,10 @@ pub data Passage { place: Place, excerpt: Text }
 pub data Passages { shown: List<Passage> = [], total: Int = 0 }
 
 pub data Findings {
-  sure: Passages = Passages {},      // these have every mark that was typed
-  partial: Passages = Passages {},   // these have some marks, but lack one that was typed
+  sure: Passages = Passages {},  // these have every mark that was typed
+  partial: Passages = Passages {},  // these have some marks, but lack one that was typed
   unmarked: Passages = Passages {},  // these have no marks at all, though some were typed
-  spellings: Tally = Tally.new(),    // those of the sure passages that add a mark
+  suggestions: Suggestions = Suggestions.new(),  // from the sure passages that add a mark
 }
 
 // Goes through the recipes in order of name, and shows at most `limit` passages of each sort.
@@ -39,7 +39,7 @@ pub fn find(book: Book, typed: Typed, limit: Size) -> Findings {
 pub fn Findings.is_empty(self) -> Bool { @sure.total + @partial.total + @unmarked.total == 0 }
 
 fn Findings.note(edit self, name: Str, recipe: Recipe, found: Match, limit: Size) {
-  if found.fit is :fuller { @spellings.note(name, recipe, found) }
+  if found.fit is :fuller { @suggestions.note(name, recipe, found) }
   edit passages = match found.fit {
     :same | :fuller => @sure
     :partial => @partial
@@ -54,7 +54,7 @@ fn Findings.note(edit self, name: Str, recipe: Recipe, found: Match, limit: Size
 }
 
 fn Findings.join(edit self, take later: Findings, limit: Size) {
-  @spellings.join(later.spellings)
+  @suggestions.join(later.suggestions)
   @sure.join(take later.sure, limit)
   @partial.join(take later.partial, limit)
   @unmarked.join(take later.unmarked, limit)

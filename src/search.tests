@@ -44,7 +44,7 @@ test "half-marked passages are counted and limited in the same way" {
 
 fn suggested(typed: Str, texts: [Str]) -> List<Text> {
   book = packing.pack(Map.of_pairs(List.filled_by(texts.size, n => ("{n}", "{texts[n]}"))))
-  find(book, phrase.parse(typed), 0).spellings
+  find(book, phrase.parse(typed), 0).suggestions
     .ranked()
     .map(seen => "{seen.count} {seen.spelling} {seen.first.recipe}:{seen.first.line}")
 }

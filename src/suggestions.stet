@@ -8,11 +8,11 @@ import ./sightings { Place, Sightings, SpellingCount }
 import ./syllables
 
 // Texts are counted just as they're written, so that each is tidied only once, at the end.
-pub type Tally { seen: Map<Text, Sightings<Place>> = Map() }
+pub type Suggestions { seen: Map<Text, Sightings<Place>> = Map() }
 
-pub fn Tally.new() -> Tally { Tally {} }
+pub fn Suggestions.new() -> Suggestions { Suggestions {} }
 
-pub fn Tally.note(edit self, name: Str, recipe: Recipe, found: Match) {
+pub fn Suggestions.note(edit self, name: Str, recipe: Recipe, found: Match) {
   // Only a passage that has every typed mark, and adds one, may give a suggestion.
   proved require found.fit is :fuller
 
@@ -29,18 +29,18 @@ pub fn Tally.note(edit self, name: Str, recipe: Recipe, found: Match) {
   seen.count += 1
 }
 
-pub fn Tally.join(edit self, later: Tally) {
+pub fn Suggestions.join(edit self, later: Suggestions) {
   for written, seen in later.seen { @add(written, seen) }
 }
 
-fn Tally.add(edit self, text: Str, seen: Sightings<Place>) {
+fn Suggestions.add(edit self, text: Str, seen: Sightings<Place>) {
   @seen.get_or_insert(text, Sightings { ..seen, count: 0 }).count += seen.count
 }
 
 // Returns the spellings from the commonest down, and in the order they were seen where they tie.
 // Those that differ only in capitals, spacing, invisible characters or Unicode form count as one.
-pub fn Tally.ranked(self) -> List<SpellingCount> {
-  var tidied = Tally {}
+pub fn Suggestions.ranked(self) -> List<SpellingCount> {
+  var tidied = Suggestions {}
   for written, seen in @seen { tidied.add(tidy(written), seen) }
 
   var ranked = tidied.seen.map((spelling, seen) => {
