@@ -14,31 +14,31 @@ pub const bar: Char = '\u{335}'
 // The capital of the Icelandic ð looks just like Đ, and is often typed for it.
 pub fn has_bar(lower: Char) -> Bool { lower is 'đ' | 'ð' }
 
-// `letter` is the position of the letter that has the mark. `cluster` is that of the first vowel in
-// the same run of vowels, or for a consonant its own position.
-pub data Mark { sign: Char, letter: Int, cluster: Int }
+// `letter` is the position of the letter that has the mark. `vowel_run` is where that letter's run
+// of vowels starts, or for a consonant its own position.
+pub data Mark { sign: Char, letter: Int, vowel_run: Int }
 
 // `bare` is in lower case.
 pub data Syllable { bare: Text, marks: List<Mark> }
 
 pub fn read(syllable: Str) -> Syllable {
-  var bare = "", marks = List<Mark>(), letter = -1, cluster = -1, was_vowel = false
+  var bare = "", marks = List<Mark>(), letter = -1, vowel_run = -1, was_vowel = false
   for c in unicode.nfd(syllable).chars {
     if syllables.is_invisible(c) { continue }
     if syllables.is_mark(c) {
-      marks.push(Mark { sign: c, letter, cluster })
+      marks.push(Mark { sign: c, letter, vowel_run })
       continue
     }
 
     lower = unicode.fold_char(c)
     is_vowel = lower is 'a' | 'e' | 'i' | 'o' | 'u' | 'y'
     letter += 1
-    if not (is_vowel and was_vowel) { cluster = letter }
+    if not (is_vowel and was_vowel) { vowel_run = letter }
     was_vowel = is_vowel
 
     if has_bar(lower) {
       bare.push('d')
-      marks.push(Mark { sign: bar, letter, cluster })
+      marks.push(Mark { sign: bar, letter, vowel_run })
     } else {
       bare.push_char(lower)
     }
@@ -56,10 +56,10 @@ fn read_if_it_returns(syllable: Str) -> Syllable? { read(syllable) }
 
 // How the written text compares with what was typed.
 pub type Fit =
-  | same      // it has just the marks that were typed
-  | fuller    // it has those and more
-  | partial   // it has only some of those that were typed, so it may be another word
-  | unmarked  // it has no marks where some were typed, so it may be another word
+  | same         // it has just the marks that were typed
+  | fuller       // it has those and more
+  | half_marked  // it has only some of those that were typed, so it may be another word
+  | unmarked     // it has no marks where some were typed, so it may be another word
 
 // Returns none if the typed syllable doesn't find the written one.
 pub fn fit(typed: Syllable, written: Syllable) -> Fit? {
@@ -73,8 +73,8 @@ pub fn fit(typed: Syllable, written: Syllable) -> Fit? {
   // In a sure match, each typed mark is on the same letter, or is a tone in the same run of vowels.
   claim if result is some(:same | :fuller) { has_marks_of(written, typed) }
 
-  // A partial match has some mark, and none that wasn't typed.
-  claim if result == :partial {
+  // A half-marked match has some mark, and none that wasn't typed.
+  claim if result == :half_marked {
     not written.marks.is_empty() and has_marks_of(typed, written)
   }
 
@@ -93,10 +93,10 @@ pub fn fit(typed: Syllable, written: Syllable) -> Fit? {
   }
 
   // It has just those marks only if each of its own was typed. A fuller one has a mark that
-  // wasn't, and a partial one lacks a mark that was.
+  // wasn't, and a half-marked one lacks a mark that was.
   claim if result == :same { has_marks_of(typed, written) }
   claim if result == :fuller { lacks_a_mark_of(typed, written) }
-  claim if result == :partial { lacks_a_mark_of(written, typed) }
+  claim if result == :half_marked { lacks_a_mark_of(written, typed) }
 
   // A Vietnamese syllable has one tone at most, and then it doesn't matter which vowel has it.
   claim if typed.bare == written.bare
@@ -104,7 +104,7 @@ pub fn fit(typed: Syllable, written: Syllable) -> Fit? {
       and has_one_tone_at_most(written) {
     (result == :same) == (has_marks_of(written, typed) and has_marks_of(typed, written))
       and (result == :fuller) == (has_marks_of(written, typed) and not has_marks_of(typed, written))
-      and (result is some(:partial | :unmarked))
+      and (result is some(:half_marked | :unmarked))
         == (has_marks_of(typed, written)
           and not has_marks_of(written, typed)
           and not clashes(typed, written))
@@ -120,14 +120,14 @@ pub fn fit(typed: Syllable, written: Syllable) -> Fit? {
   if not has_no_others { return none }
 
   // If a letter is typed with two tones and written with one, that one is in the other's place.
-  if typed.marks.any(mark => written.displaces(mark)) { none } else { :partial }
+  if typed.marks.any(mark => written.displaces(mark)) { none } else { :half_marked }
 }
 
 // Syllables that differ only in which vowel of a run has the tone, as "hoà" and "hòa" do, find each
 // other. Neither has more marks, so neither is suggested for the other.
 pub proof fn tone_may_move(a: Syllable, b: Syllable, tone: Mark, moved: Mark) {
   require a.bare == b.bare
-  require is_tone(tone.sign) and moved.sign == tone.sign and moved.cluster == tone.cluster
+  require is_tone(tone.sign) and moved.sign == tone.sign and moved.vowel_run == tone.vowel_run
   require a.marks.filter(mark => is_tone(mark.sign)) == [tone]
   require b.marks.filter(mark => is_tone(mark.sign)) == [moved]
   require a.marks.filter(mark => not is_tone(mark.sign))
@@ -140,7 +140,7 @@ pub proof fn tone_may_move(a: Syllable, b: Syllable, tone: Mark, moved: Mark) {
 fn Syllable.carries(self, mark: Mark) -> Bool {
   if @marks.any(own => own.sign == mark.sign and own.letter == mark.letter) { return true }
   is_tone(mark.sign)
-    and @marks.any(own => own.sign == mark.sign and own.cluster == mark.cluster)
+    and @marks.any(own => own.sign == mark.sign and own.vowel_run == mark.vowel_run)
     and not @marks.any(own => is_tone(own.sign) and own.letter == mark.letter)
 }
 
@@ -167,7 +167,7 @@ pub spec fn clashes(typed: Syllable, written: Syllable) -> Bool {
 }
 
 spec fn stands_for(a: Mark, b: Mark) -> Bool {
-  a.sign == b.sign and (a.letter == b.letter or (is_tone(a.sign) and a.cluster == b.cluster))
+  a.sign == b.sign and (a.letter == b.letter or (is_tone(a.sign) and a.vowel_run == b.vowel_run))
 }
 
 // They have the same letters, and the same marks on each, in whatever order.

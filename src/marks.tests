@@ -10,14 +10,14 @@ test compare {
   "phở", "Phở"               => :same
   "phở", "pho"               => :unmarked
   "phở", "phố"               => none
-  "phở", "phơ"               => :partial
+  "phở", "phơ"               => :half_marked
   "phơ", "phỏ"               => none
-  "nước", "nứoc"             => :partial
+  "nước", "nứoc"             => :half_marked
   "nước", "nuốc"             => none
   "đầu", "đậu"               => none
   "phở", "bở"                => none
   "bò", "bô"                 => none
-  "đầu", "dầu"               => :partial
+  "đầu", "dầu"               => :half_marked
   "dầu", "đầu"               => :fuller
   "đường", "Ðường"           => :same
   "hoà", "hòa"               => :same
@@ -29,7 +29,7 @@ test compare {
   "phởbo", "phơbỏ"           => none
   "aó", "áò"                 => none
   "áò", "aó"                 => none
-  "áò", "áo"                 => :partial
+  "áò", "áo"                 => :half_marked
   "a\u{301}\u{323}", "á"     => none
   "a\u{301}\u{323}", "à"     => none
   "pho\u{309}\u{31b}", "phở" => :same
@@ -59,7 +59,7 @@ fn charted_fit(row: Int, tone: Int, written_row: Int, written_tone: Int) -> Fit?
   if written_row == bare_row and written_tone == 0 { return :unmarked }
   if (written_row == bare_row or written_row == row)
       and (written_tone == 0 or written_tone == tone) {
-    return :partial
+    return :half_marked
   }
 
   none
@@ -95,7 +95,7 @@ test "a tone moves within its run of vowels, and no other mark does" {
         for written in placed {
           expect compare("h{typed}n", unicode.nfc("h{written}n")) == :same
           expect compare("d{typed}n", "đ{written}n") == :fuller
-          expect compare("đ{typed}n", "d{written}n") == :partial
+          expect compare("đ{typed}n", "d{written}n") == :half_marked
           expect compare("{typed}n{run}", "{run}n{written}") is none
         }
       }

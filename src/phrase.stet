@@ -205,7 +205,7 @@ fn Phrase.fit_at(self, recipe: Recipe, start: Size) -> Fit? {
     }
 
     invariant lacks_marks == any j in 0..i {
-      marks.fit(@typed[j].syllable, written_at(recipe, start + j)) is some(:partial | :unmarked)
+      marks.fit(@typed[j].syllable, written_at(recipe, start + j)) is some(:half_marked | :unmarked)
     }
 
     invariant (adds_marks or keeps_marks)
@@ -221,7 +221,7 @@ fn Phrase.fit_at(self, recipe: Recipe, start: Size) -> Fit? {
     match try fits[recipe.spellings[start + i]] {
       :same => if not @typed[i].syllable.marks.is_empty() { keeps_marks = true }
       :fuller => adds_marks = true
-      :partial => {
+      :half_marked => {
         keeps_marks = true
         lacks_marks = true
       }
@@ -233,7 +233,7 @@ fn Phrase.fit_at(self, recipe: Recipe, start: Size) -> Fit? {
     return if adds_marks { :fuller } else { :same }
   }
 
-  if adds_marks or keeps_marks { :partial } else { :unmarked }
+  if adds_marks or keeps_marks { :half_marked } else { :unmarked }
 }
 
 // The rule for a whole phrase. It compares each typed syllable with the text that the recipe shows
@@ -261,7 +261,7 @@ pub spec fn passage_fit(typed: [Term], recipe: Recipe, start: Int) -> Fit? {
   if every i, mine in typed {
     marks.fit(mine.syllable, written_at(recipe, start + i)) is not none
   } {
-    return :partial
+    return :half_marked
   }
 
   none
@@ -316,14 +316,14 @@ pub proof fn no_mark_is_mistaken(typed: [Term], recipe: Recipe, start: Int) {
     theirs = written_at(recipe, start + i)
     match passage_fit(typed, recipe, start) {
       some(:unmarked) => theirs.marks.is_empty()
-      some(:partial) =>
+      some(:half_marked) =>
         marks.has_marks_of(theirs, mine.syllable) or marks.has_marks_of(mine.syllable, theirs)
       else => marks.has_marks_of(theirs, mine.syllable)
     }
   }
 
   // A half-marked passage is of neither other sort: it has a mark, and lacks one that was typed.
-  claim if passage_fit(typed, recipe, start) == :partial {
+  claim if passage_fit(typed, recipe, start) == :half_marked {
     any i in 0..typed.size { not written_at(recipe, start + i).marks.is_empty() }
       and any i, mine in typed {
         marks.lacks_a_mark_of(written_at(recipe, start + i), mine.syllable)

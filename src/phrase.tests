@@ -23,9 +23,9 @@ test "a phrase is found with any of its marks, and never under others" {
 
 test "a missing mark sets a passage apart, and a different one leaves it out" {
   text = "cá kho, cà kho, ca kho, cá khó"
-  expect matches("cá khô", text).map(m => (m.start, m.fit)) == [(0, :partial), (4, :unmarked)]
+  expect matches("cá khô", text).map(m => (m.start, m.fit)) == [(0, :half_marked), (4, :unmarked)]
   expect matches("ca khô", text).map(m => (m.start, m.fit))
-    == [(0, :partial), (2, :partial), (4, :unmarked)]
+    == [(0, :half_marked), (2, :half_marked), (4, :unmarked)]
 }
 
 test "a phrase that can't be looked for is refused" {
@@ -128,7 +128,7 @@ fn model_fit(typed: [(Gap, Word)], written: [(Gap, Word)]) -> Fit? {
     return if adds_marks { :fuller } else { :same }
   }
 
-  if written[..typed.size].any(((_, word)) => word.marks != "") { :partial } else { :unmarked }
+  if written[..typed.size].any(((_, word)) => word.marks != "") { :half_marked } else { :unmarked }
 }
 
 fn model_matches(typed: [(Gap, Word)], written: [(Gap, Word)]) -> List<Match> {
@@ -186,12 +186,12 @@ test "several recipes, whose forms take up to three bytes, are searched as the m
   large = renumbered(packing.pack(texts), numbering.numbers)
   expect large.texts() == texts
   for size in 1..=3 {
-    var sure = List<Place>(), partial = List<Place>(), unmarked = List<Place>(), suggested = 0
+    var sure = List<Place>(), half_marked = List<Place>(), unmarked = List<Place>(), suggested = 0
     for i, written in recipes {
       for expected in model_matches(words[..size], written) {
         edit places = match expected.fit {
           :same | :fuller => sure
-          :partial => partial
+          :half_marked => half_marked
           :unmarked => unmarked
         }
 
@@ -201,12 +201,12 @@ test "several recipes, whose forms take up to three bytes, are searched as the m
     }
 
     typed = parse(text_of(words[..size]))
-    found = search.find(large, typed, sure.size + partial.size + unmarked.size)
+    found = search.find(large, typed, sure.size + half_marked.size + unmarked.size)
     expect found.sure.shown.map(passage => copy passage.place) == sure
-    expect found.partial.shown.map(passage => copy passage.place) == partial
+    expect found.half_marked.shown.map(passage => copy passage.place) == half_marked
     expect found.unmarked.shown.map(passage => copy passage.place) == unmarked
     expect found.sure.total == sure.size and found.unmarked.total == unmarked.size
-    expect found.partial.total == partial.size
+    expect found.half_marked.total == half_marked.size
     expect found.suggestions.ranked().sum(suggestion => suggestion.count) == suggested
   }
 }

@@ -7,7 +7,7 @@ import ./syllables
 pub fn findings(found: Findings) -> Text {
   var text = ""
   add_passages(edit text, found.sure, "found")
-  add_passages(edit text, found.partial, "with some marks missing, so perhaps other words")
+  add_passages(edit text, found.half_marked, "with some marks missing, so perhaps other words")
   add_passages(edit text, found.unmarked, "written without marks, so perhaps other words")
   add_suggestions(edit text, found.suggestions.ranked())
   text

@@ -14,11 +14,12 @@ pub data Passage { place: Place, excerpt: Text }
 // `shown` has the first few of the `total` that were found.
 pub data Passages { shown: List<Passage> = [], total: Int = 0 }
 
+// The passages of each sort, and the spellings of the sure ones that add a mark.
 pub data Findings {
-  sure: Passages = Passages {},  // these have every mark that was typed
-  partial: Passages = Passages {},  // these have some marks, but lack one that was typed
-  unmarked: Passages = Passages {},  // these have no marks at all, though some were typed
-  suggestions: Suggestions = Suggestions.new(),  // from the sure passages that add a mark
+  sure: Passages = Passages {},
+  half_marked: Passages = Passages {},
+  unmarked: Passages = Passages {},
+  suggestions: Suggestions = Suggestions.new(),
 }
 
 // Goes through the recipes in order of name, and shows at most `limit` passages of each sort.
@@ -36,13 +37,13 @@ pub fn find(book: Book, typed: Typed, limit: Size) -> Findings {
   )
 }
 
-pub fn Findings.is_empty(self) -> Bool { @sure.total + @partial.total + @unmarked.total == 0 }
+pub fn Findings.is_empty(self) -> Bool { @sure.total + @half_marked.total + @unmarked.total == 0 }
 
 fn Findings.note(edit self, name: Str, recipe: Recipe, found: Match, limit: Size) {
   if found.fit is :fuller { @suggestions.note(name, recipe, found) }
   edit passages = match found.fit {
     :same | :fuller => @sure
-    :partial => @partial
+    :half_marked => @half_marked
     :unmarked => @unmarked
   }
 
@@ -56,7 +57,7 @@ fn Findings.note(edit self, name: Str, recipe: Recipe, found: Match, limit: Size
 fn Findings.join(edit self, take later: Findings, limit: Size) {
   @suggestions.join(later.suggestions)
   @sure.join(take later.sure, limit)
-  @partial.join(take later.partial, limit)
+  @half_marked.join(take later.half_marked, limit)
   @unmarked.join(take later.unmarked, limit)
 }
 

@@ -37,8 +37,8 @@ test "half-marked passages are counted and limited in the same way" {
   book = book_of_copies("dầu")
   limit = each(0, 1, 7, 50, 99)
   found = find(book, phrase.parse("đầu"), limit)
-  expect found.partial.total == 50 and found.sure.total == 0 and found.unmarked.total == 0
-  expect found.partial.shown.map(passage => copy passage.place)
+  expect found.half_marked.total == 50 and found.sure.total == 0 and found.unmarked.total == 0
+  expect found.half_marked.shown.map(passage => copy passage.place)
     == List.filled_by(min(limit, 50), n => Place { recipe: n.zero_pad(2), line: 1 })
 }
 
@@ -101,7 +101,7 @@ fn outcome(typed: Str, text: Str) -> (List<Int>, List<Int>, List<Int>, List<Text
   found = find(book_of(text), phrase.parse(typed), 100)
   (
     found.sure.shown.map(passage => passage.place.line),
-    found.partial.shown.map(passage => passage.place.line),
+    found.half_marked.shown.map(passage => passage.place.line),
     found.unmarked.shown.map(passage => passage.place.line),
     suggested(typed, [text]),
   )

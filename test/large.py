@@ -82,7 +82,7 @@ def plain_search(phrase, recipes, apart):
     typed = [take_apart(word) for word in re.findall(r"\w+", phrase)]
     words = ["|".join(word for word in apart if apart[word][0] == bare) for bare, _ in typed]
     pattern = re.compile(r"\b(?=(" + r"\W+".join(f"(?:{each})" for each in words) + r")\b)")
-    sure, partial, unmarked, spellings = [], [], [], collections.defaultdict(list)
+    sure, half_marked, unmarked, spellings = [], [], [], collections.defaultdict(list)
     for name, text in recipes.items():
         for found in pattern.finditer(text):
             if "\n\n" in found[1] or not stops_in(found[1]) <= stops_in(phrase):
@@ -96,13 +96,13 @@ def plain_search(phrase, recipes, apart):
             elif not any(theirs for _, theirs in pairs):
                 unmarked.append(place)
             elif all(mine <= theirs or theirs <= mine for mine, theirs in pairs):
-                partial.append(place)
+                half_marked.append(place)
     rows = [(spelling, len(places), places[0]) for spelling, places in spellings.items()]
-    return sure, partial, unmarked, sorted(rows, key=lambda row: -row[1])
+    return sure, half_marked, unmarked, sorted(rows, key=lambda row: -row[1])
 
 
 def printed_search(phrase, code, timed):
-    sure, partial, unmarked, spellings = [], [], [], []
+    sure, half_marked, unmarked, spellings = [], [], [], []
     for section in run("find", phrase, code=code, timed=timed).split("\n\n"):
         heading, _, rows = section.partition("\n")
         if heading.startswith("Spellings"):
@@ -111,9 +111,9 @@ def printed_search(phrase, code, timed):
                 spellings.append((spelling, int(count.replace(",", "")), tuple(place)))
         else:
             places = re.findall(r"^  (r\d+):(\d+): ", rows, re.M)
-            sort = unmarked if "without" in heading else partial if "missing" in heading else sure
+            sort = unmarked if "without" in heading else half_marked if "missing" in heading else sure
             sort.extend(places)
-    return sure, partial, unmarked, spellings
+    return sure, half_marked, unmarked, spellings
 
 
 def check_opens(spelling, name, line):
