@@ -51,7 +51,7 @@ fn is_extension(ending: [u8]) -> Bool {
 pub fn names_meant(typed: Str, names: [Text]) -> List<Text> {
   if names.has(typed) { return [typed] }
   wanted = marks.read(typed)
-  names.filter(name => marks.fit(wanted, marks.read(name)) is some(:same | :fuller))
+  names.filter(name => marks.is_sure_match(wanted, marks.read(name)))
 }
 
 // Returns the text from the start of this line on, counting from 1, or none if there's no such

@@ -46,7 +46,6 @@ pub fn Lexicon.sure_matches(self, number: Size) -> List<Bool> {
   mine = @spellings.value_at(number)
   @forms.value_at(mine.form).map(theirs => {
     // A word with very many marks would take long to compare with itself.
-    theirs == number
-      or marks.fit(mine.parts, @spellings.value_at(theirs).parts) is some(:same | :fuller)
+    theirs == number or marks.is_sure_match(mine.parts, @spellings.value_at(theirs).parts)
   })
 }

@@ -54,12 +54,22 @@ pub spec fn parts_of(syllable: Str) -> Syllable {
 
 fn read_if_it_returns(syllable: Str) -> Syllable? { read(syllable) }
 
+// A sure match has every mark that was typed. The other sorts lack one, so they may be other words.
+pub type Sort = sure | half_marked | unmarked
+
 // How the written text compares with what was typed.
-pub type Fit =
-  | same         // it has just the marks that were typed
-  | fuller       // it has those and more
-  | half_marked  // it has only some of those that were typed, so it may be another word
-  | unmarked     // it has no marks where some were typed, so it may be another word
+pub table Fit | sort: Sort {
+  same        | :sure         // it has just the marks that were typed
+  fuller      | :sure         // it has those and more
+  half_marked | :half_marked  // it has some marks, but lacks one that was typed
+  unmarked    | :unmarked     // it has no marks, though some were typed
+}
+
+pub fn is_sure_match(typed: Syllable, written: Syllable) -> Bool {
+  claim result == (fit(typed, written) is some(:same | :fuller))
+
+  fit(typed, written)?.sort == :sure
+}
 
 // Returns none if the typed syllable doesn't find the written one.
 pub fn fit(typed: Syllable, written: Syllable) -> Fit? {

@@ -41,8 +41,8 @@ pub fn Findings.is_empty(self) -> Bool { @sure.total + @half_marked.total + @unm
 
 fn Findings.note(edit self, name: Str, recipe: Recipe, found: Match, limit: Size) {
   if found.fit is :fuller { @suggestions.note(name, recipe, found) }
-  edit passages = match found.fit {
-    :same | :fuller => @sure
+  edit passages = match found.fit.sort {
+    :sure => @sure
     :half_marked => @half_marked
     :unmarked => @unmarked
   }
