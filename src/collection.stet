@@ -1,96 +1,10 @@
-// The rules for naming, opening, adding and removing recipes.
-import printf
-import unicode
+// Adds and removes recipes, without losing or changing any other.
 import ./book { Texts }
-import ./emoji
-import ./marks
 import ./syllables
 
 pub data NameTaken { name: Text }
 pub data WouldEmpty { name: Text }
 pub data NoSuchName { name: Text }
-
-// Returns none for a name that couldn't be shown on one line and typed back. Some systems keep a
-// file name's marks as separate characters, so names are put in the composed form that's typed.
-pub fn name_from(given: Str) -> Text? {
-  if given.is_empty() or given.trim() != given { return none }
-  if printf.replace_control_chars(given) != given { return none }
-  if unicode.graphemes(given).any(grapheme => hides_something(grapheme)) { return none }
-  unicode.nfc(given)
-}
-
-// Whether this would pass for a plain space, for something shorter or for nothing. An emoji may
-// have invisible parts, which change how it looks.
-fn hides_something(grapheme: Str) -> Bool {
-  if grapheme.chars.any(c => c.is_space()) { return grapheme != " " }
-  grapheme.chars.any(c => is_unseen(c)) and not emoji.is_one(grapheme)
-}
-
-// Unicode's list leaves out the blank Braille cell, and the controls for annotations and
-// hieroglyphs.
-fn is_unseen(c: Char) -> Bool {
-  unicode.is_default_ignorable(c)
-    or c is '\u{2800}' | '\u{fff9}'..='\u{fffb}' | '\u{13430}'..='\u{1343f}'
-}
-
-// Returns a file's name without its folder or its extension.
-pub fn file_stem(path: Str) -> Str {
-  file_name = path.cut_last('/').1 else path
-  (stem, some(ending)) = file_name.cut_last('.') else return file_name
-  if is_extension(ending) and not stem.is_empty() { stem } else { file_name }
-}
-
-// Anything else after a dot is part of the name, as in "1. Phở bò" or "Cá kho v1.5".
-fn is_extension(ending: [u8]) -> Bool {
-  [first, ..] = ending else return false
-  first.is_letter() and ending.all(byte => byte.is_letter() or byte.is_digit())
-}
-
-// Returns the name that was typed if it's there, and otherwise each one that has its letters and
-// marks.
-pub fn names_meant(typed: Str, names: [Text]) -> List<Text> {
-  if names.has(typed) { return [typed] }
-  wanted = marks.read(typed)
-  names.filter(name => marks.is_sure_match(wanted, marks.read(name)))
-}
-
-// Returns the text from the start of this line on, counting from 1, or none if there's no such
-// line.
-pub fn from_line(text: Str, line: Int) -> Str? {
-  require line >= 1
-
-  // What's left out is whole lines, and just those before this one.
-  claim if result is some(rest) {
-    rest.size <= text.size
-      and text.bytes[text.size - rest.size..] == rest.bytes
-      and line_starts_at(text.bytes, line, text.size - rest.size)
-  }
-
-  // Every line that has something on it can be opened.
-  claim every at in 0..text.size {
-    if line_at(text.bytes, at) == line { result is some(rest) and rest.size >= text.size - at }
-  }
-
-  var rest = text
-  for reached in 1..line {
-    invariant rest.size <= text.size and text.bytes[text.size - rest.size..] == rest.bytes
-    invariant line_starts_at(text.bytes, reached, text.size - rest.size)
-
-    rest = try rest.cut('\n').1
-  }
-
-  if rest.is_empty() and line > 1 { none } else { rest }
-}
-
-spec fn line_at(text: [u8], at: Int) -> Int {
-  require 0 <= at <= text.size
-
-  1 + text[..at].count(byte => byte == '\n')
-}
-
-spec fn line_starts_at(text: [u8], line: Int, at: Int) -> Bool {
-  0 <= at <= text.size and line_at(text, at) == line and (at == 0 or text[at - 1] == '\n')
-}
 
 pub type Change = add(added: Texts, replaces: Bool) | remove(name: Text)
 

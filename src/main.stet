@@ -11,6 +11,8 @@ import ./phrase
 import ./report
 import ./search
 import ./stats
+import ./naming
+import ./lines
 
 // No file is written, moved or removed except by a change to the book.
 claim never uses files except [files.read, change_book]
@@ -190,7 +192,7 @@ fn name_for(file: cli.FileOrDash, options: Add, added: Texts) -> Text {
     fail Refused { message: "a recipe from standard input needs a --name" }
   }
 
-  name = collection.name_from(options.name else collection.file_stem(file.text()))
+  name = naming.name_from(options.name else naming.file_stem(file.text()))
     else fail Refused { message: "{file.text()} needs a --name that's one line of visible text" }
   if added.has(name) {
     fail Refused { message: "two of those files would both be named {name}" }
@@ -209,7 +211,7 @@ fn find(book: Book, words: Words, options: Find) {
 }
 
 fn name_meant(book: Book, given: Str) -> Text {
-  names = collection.names_meant(unicode.nfc(given), book.recipes.keys())
+  names = naming.names_meant(unicode.nfc(given), book.recipes.keys())
   name = names.first() else fail collection.NoSuchName { name: given }
   if names.size > 1 {
     fail Refused { message: "{given} could be {names.join(" or ")}" }
@@ -221,7 +223,7 @@ fn name_meant(book: Book, given: Str) -> Text {
 fn show(book: Book, given: Str, options: Show) {
   name = name_meant(book, given)
   text = book.unpack(book.recipes[name]).text()
-  rest = collection.from_line(text, options.line)
+  rest = lines.from_line(text, options.line)
     else fail Refused { message: "{name} has no line {options.line}" }
   io.with_stdout(print => print(rest))
 }

@@ -127,11 +127,3 @@ test "a joined emoji may have its skin tones and selectors" {
 test "names that merely look alike are allowed" {
   expect name_from("\u{d0}ậu") == "\u{d0}ậu" and name_from("Đậu") == "Đậu"
 }
-
-test from_line {
-  "", 1           => ""
-  "a\r\n\r\nb", 2 => "\r\nb"
-  "a\r\n\r\nb", 3 => "b"
-  "a\n", 2        => none
-  "a", 2          => none
-}
