@@ -71,7 +71,9 @@ fn is_in(c: Char, ranges: [Int]) -> Bool {
   ranges.chunks(2).any(range => range[0] <= Int(c) <= range[1])
 }
 
-pub fn is_one(text: Str) -> Bool {
+// Whether the text is a single emoji, and each invisible character in it changes how it looks. So
+// it's false of "☕" followed by a selector, since "☕" is a picture without one.
+pub fn is_one_with_working_invisibles(text: Str) -> Bool {
   if tagged_flags.has(text) or is_keycap(text) { return true }
   var pictures = List<Char>()
   for part in text.split_text("\u{200d}") { pictures.push(picture_in(part) else return false) }

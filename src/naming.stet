@@ -17,7 +17,7 @@ pub fn name_from(given: Str) -> Text? {
 // have invisible parts, which change how it looks.
 fn hides_something(grapheme: Str) -> Bool {
   if grapheme.chars.any(c => c.is_space()) { return grapheme != " " }
-  grapheme.chars.any(c => is_unseen(c)) and not emoji.is_one(grapheme)
+  grapheme.chars.any(c => is_unseen(c)) and not emoji.is_one_with_working_invisibles(grapheme)
 }
 
 // Unicode's list leaves out the blank Braille cell, and the controls for annotations and
