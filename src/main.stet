@@ -7,12 +7,12 @@ import ./book { Book, Texts }
 import ./book_file
 import ./collection
 import ./draft
+import ./lines
+import ./naming
 import ./phrase
 import ./report
 import ./search
 import ./stats
-import ./naming
-import ./lines
 
 // No file is written, moved or removed except by a change to the book.
 claim never uses files except [files.read, change_book]
@@ -169,16 +169,15 @@ fn texts_in(saved: [u8]?) -> Texts {
 fn add(path: Path, files: Files, options: Add) {
   var added = Texts()
   for file in files {
-    // Nobody should type in a whole recipe, only to have its name refused.
-    if file.file() is none { _ = name_for(file, options, added) }
-
-    // A book gets no other advice, and least of all to convert it, which would ruin it.
-    contents = io.reader_or_stdin(file.path()).read_all()
-    if book_file.begins_as_book(contents) {
-      fail Refused { message: "{file.text()} is a recipe book, not a recipe. Leave it out" }
+    // A file is read before it's named, so that a book is refused as one whatever it's called.
+    // Standard input is read after, so that nobody types in a recipe only to have its name refused.
+    from_file = if file.file() is none { none } else { read_recipe(file) }
+    name = name_for(file, options)
+    if added.has(name) {
+      fail Refused { message: "two of those files would both be named {name}" }
     }
 
-    name = name_for(file, options, added)
+    contents = from_file else read_recipe(file)
     added[name] = contents.into_text()
       else fail Refused { message: "{file.text()} isn't UTF-8 text. Save it as UTF-8 first" }
   }
@@ -187,18 +186,23 @@ fn add(path: Path, files: Files, options: Add) {
   print_lines(added.map((name, _) => "added {name}"))
 }
 
-fn name_for(file: cli.FileOrDash, options: Add, added: Texts) -> Text {
+// A book gets no other advice, and least of all to convert it to UTF-8, which would ruin it.
+fn read_recipe(file: cli.FileOrDash) -> List<u8> {
+  contents = io.reader_or_stdin(file.path()).read_all()
+  if book_file.begins_as_book(contents) {
+    fail Refused { message: "{file.text()} is a recipe book, not a recipe. Leave it out" }
+  }
+
+  contents
+}
+
+fn name_for(file: cli.FileOrDash, options: Add) -> Text {
   if options.name is none and file.file() is none {
     fail Refused { message: "a recipe from standard input needs a --name" }
   }
 
-  name = naming.name_from(options.name else naming.file_stem(file.text()))
+  naming.name_from(options.name else naming.file_stem(file.text()))
     else fail Refused { message: "{file.text()} needs a --name that's one line of visible text" }
-  if added.has(name) {
-    fail Refused { message: "two of those files would both be named {name}" }
-  }
-
-  name
 }
 
 fn find(book: Book, words: Words, options: Find) {

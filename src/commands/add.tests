@@ -92,3 +92,20 @@ test "whatever begins as a book does is refused as one, under any name" (kept: u
     expect read_file_bytes("recipes.book") == saved
   })
 }
+
+test "standard input has its name checked before it's read, and a file after" with scenarios {
+  with_pho(() => {
+    saved = read_file_bytes("recipes.book") else panic("the book was saved")
+    expect run_command("add -", input: saved)
+      == refused("a recipe from standard input needs a --name")
+    expect run_command("add - --name ' '", input: saved)
+      == refused("- needs a --name that's one line of visible text")
+    expect run_command("add message.txt - --name x", input: saved)
+      == refused("two of those files would both be named x")
+
+    expect run_command("add nothing --name ' '") == refused("nothing: no such file or folder")
+    write_file("old.txt", [0xf2])
+    expect run_command("add old.txt --name ' '")
+      == refused("old.txt needs a --name that's one line of visible text")
+  })
+}
