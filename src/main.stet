@@ -17,8 +17,8 @@ import ./stats
 // No file is written, moved or removed except by a change to the book.
 claim never uses files except [files.read, change_book]
 
-// Console can't fail, so output that it lost wouldn't be reported as other failures are. `cli` only
-// uses it for the help, which test/run.sh tries on a full disk.
+// Console can't fail, so output that it lost wouldn't be reported as other failures are. The calls
+// of `cli` are let off because they could print the help with it, but `main` never has them do so.
 claim never uses Console except [cli.read, cli.report, io.with_stdout]
 
 // Keeps Vietnamese recipes, and finds phrases in them with or without their accents.
@@ -68,10 +68,9 @@ data Refused { message: Text }
 data NothingFound {}
 
 fn main() -> u8 {
+  // If `cli` printed the help, a full disk would end the program with 101 and not with 2.
   options = cli.read<Options>("recipes", prints_help: false) catch stop {
-    if stop.reason is not :help { return cli.report(stop) }
-    print_lines(stop.help.map(line => "{line}")) catch e { return report_failure(e.unquoted()) }
-    return 0
+    return if stop.reason is :help { print_help(stop) } else { cli.report(stop) }
   }
 
   path: Path = if options.book is some(file) { file.path() } else { "recipes.book" }
@@ -96,11 +95,18 @@ fn main() -> u8 {
   0
 }
 
+fn print_help(request: cli.Error) -> u8 {
+  print(request.help.map(line => "{line}\n").join("")) catch e {
+    return report_failure(e.unquoted())
+  }
+
+  0
+}
+
 fn report_failure(message: Str) -> u8 { io.report(2, "recipes: {system.unquoted_line(message)}") }
 
-fn print_lines(lines: [Text]) {
-  io.with_stdout(print => for line in lines { print("{line}\n") })
-}
+// All output goes through here, and fails if it can't be written.
+fn print(text: Str) { io.with_stdout(write => write(text)) }
 
 fn run(path: Path, command: Command) {
   // With the claim at the top of this file, drafting writes to no file at all.
@@ -109,14 +115,11 @@ fn run(path: Path, command: Command) {
   match command {
     :add(files, options) => add(path, files, options)
     :find(words, options) => find(load(path), words, options)
-    :list => print_lines(load(path).recipes.keys().sorted())
+    :list => list(load(path))
     :show(name, options) => show(load(path), name, options)
     :draft(name, options) => print_draft(load(path), name, options)
     :remove(name) => remove(path, name)
-    :stats => {
-      file = read_book_file(path)
-      io.with_stdout(print => print(stats.describe(book_file.decode(file), file.size)))
-    }
+    :stats => print_stats(read_book_file(path))
   }
 }
 
@@ -183,7 +186,7 @@ fn add(path: Path, files: Files, options: Add) {
   }
 
   change_book(path, :add(added, options.replace))
-  print_lines(added.map((name, _) => "added {name}"))
+  print(added.map((name, _) => "added {name}\n").join(""))
 }
 
 // A book gets no other advice, and least of all to convert it to UTF-8, which would ruin it.
@@ -211,7 +214,11 @@ fn find(book: Book, words: Words, options: Find) {
     else fail Refused { message: "the phrase isn't UTF-8. Check the terminal's encoding" }
   found = search.find(book, phrase.parse(typed), options.limit else system.no_limit)
   if found.is_empty() { fail NothingFound {} }
-  io.with_stdout(print => print(report.findings(found)))
+  print(report.findings(found))
+}
+
+fn list(book: Book) {
+  print(book.recipes.keys().sorted().map(name => "{name}\n").join(""))
 }
 
 fn name_meant(book: Book, given: Str) -> Text {
@@ -229,7 +236,7 @@ fn show(book: Book, given: Str, options: Show) {
   text = book.unpack(book.recipes[name]).text()
   rest = lines.from_line(text, options.line)
     else fail Refused { message: "{name} has no line {options.line}" }
-  io.with_stdout(print => print(rest))
+  print(rest)
 }
 
 fn print_draft(book: Book, given: Str, options: Draft) {
@@ -238,11 +245,13 @@ fn print_draft(book: Book, given: Str, options: Draft) {
   // The texts are split afresh, so an older book's syllables start and end where they should.
   texts = book.texts()
   drafted = draft.of(name, texts)
-  io.with_stdout(print => print(if options.why { report.reasons(drafted) } else { drafted.text() }))
+  print(if options.why { report.reasons(drafted) } else { drafted.text() })
 }
 
 fn remove(path: Path, given: Str) {
   name = unicode.nfc(given)
   change_book(path, :remove(name))
-  print_lines(["removed {name}"])
+  print("removed {name}\n")
 }
+
+fn print_stats(file: [u8]) { print(stats.describe(book_file.decode(file), file.size)) }
