@@ -5,6 +5,7 @@ part proofs/phrase
 import ./book { Book, Form, Recipe, Streams }
 import ./dense
 import ./marks { Fit, Syllable }
+import ./passage_rule { breaks_before, may_cross, passage_fit, written_at }
 import ./syllables
 
 pub table BadPhrase | message: Str {
@@ -49,7 +50,7 @@ fn ends_sentence(gap: Str) -> Bool {
   gap.chars.any(c => c is '.' | '!' | '?' | '…')
 }
 
-spec fn has_stop(gap: Str) -> Bool {
+pub spec fn has_stop(gap: Str) -> Bool {
   gap.chars.has('.') or gap.chars.has('!') or gap.chars.has('?') or gap.chars.has('…')
 }
 
@@ -236,56 +237,6 @@ fn Phrase.fit_at(self, recipe: Recipe, start: Size) -> Fit? {
   if adds_marks or keeps_marks { :half_marked } else { :unmarked }
 }
 
-// The rule for a whole phrase. It compares each typed syllable with the text that the recipe shows
-// in that place, and knows nothing of forms or codes.
-pub spec fn passage_fit(typed: [Term], recipe: Recipe, start: Int) -> Fit? {
-  if start < 0 or start + typed.size > recipe.size() { return none }
-  if any i in 1..typed.size { not may_cross(typed[i], recipe, start + i) } { return none }
-  if every i, mine in typed {
-    marks.fit(mine.syllable, written_at(recipe, start + i)) == :same
-  } {
-    return :same
-  }
-
-  if every i, mine in typed {
-    marks.fit(mine.syllable, written_at(recipe, start + i)) is some(:same | :fuller)
-  } {
-    return :fuller
-  }
-
-  is_bare = every i, mine in typed {
-    written_at(recipe, start + i) == Syllable { bare: mine.syllable.bare, marks: [] }
-  }
-
-  if is_bare { return :unmarked }
-  if every i, mine in typed {
-    marks.fit(mine.syllable, written_at(recipe, start + i)) is not none
-  } {
-    return :half_marked
-  }
-
-  none
-}
-
-// Whether a passage may go on to the syllable at `at`, for which `next` was typed.
-pub spec fn may_cross(next: Term, recipe: Recipe, at: Int) -> Bool {
-  breaks_before(recipe, at) <= 1 and (next.follows_stop or not has_stop_before(recipe, at))
-}
-
-pub spec fn has_stop_before(recipe: Recipe, at: Int) -> Bool {
-  0 <= at <= recipe.size() and has_stop(recipe.gap_before(at))
-}
-
-pub spec fn written_at(recipe: Recipe, at: Int) -> Syllable {
-  require 0 <= at < recipe.size()
-
-  marks.parts_of(recipe.syllable(at))
-}
-
-pub spec fn breaks_before(recipe: Recipe, at: Int) -> Int {
-  if 0 <= at <= recipe.size() { recipe.gap_before(at).count("\n") } else { 0 }
-}
-
 // The line feeds in the first so many gaps.
 spec fn breaks_in(recipe: Recipe, gaps: Int) -> Int {
   if gaps <= 0 {
@@ -299,81 +250,4 @@ spec fn is_right(found: Match, typed: [Term], recipe: Recipe) -> Bool {
   found.end == found.start + typed.size
     and passage_fit(typed, recipe, found.start) == found.fit
     and found.line == 1 + breaks_in(recipe, found.start + 1)
-}
-
-// A mark that's typed is never matched to a different mark, anywhere in a phrase.
-pub proof fn no_mark_is_mistaken(typed: [Term], recipe: Recipe, start: Int) {
-  require passage_fit(typed, recipe, start) is not none
-
-  claim every i, mine in typed {
-    written_at(recipe, start + i).bare == mine.syllable.bare
-      and not marks.clashes(mine.syllable, written_at(recipe, start + i))
-  }
-
-  // Either the passage has every mark that was typed, or it's set apart. Then it has none at all,
-  // or each of its syllables has every typed mark or only typed marks.
-  claim every i, mine in typed {
-    theirs = written_at(recipe, start + i)
-    match passage_fit(typed, recipe, start) {
-      some(:unmarked) => theirs.marks.is_empty()
-      some(:half_marked) =>
-        marks.has_marks_of(theirs, mine.syllable) or marks.has_marks_of(mine.syllable, theirs)
-      else => marks.has_marks_of(theirs, mine.syllable)
-    }
-  }
-
-  // A half-marked passage is of neither other sort: it has a mark, and lacks one that was typed.
-  claim if passage_fit(typed, recipe, start) == :half_marked {
-    any i in 0..typed.size { not written_at(recipe, start + i).marks.is_empty() }
-      and any i, mine in typed {
-        marks.lacks_a_mark_of(written_at(recipe, start + i), mine.syllable)
-      }
-  }
-}
-
-// Words that only meet across a sentence's end are never a passage, of any sort.
-pub proof fn no_chance_meeting(typed: [Term], recipe: Recipe, start: Int) {
-  require passage_fit(typed, recipe, start) is not none
-
-  claim every i in 1..typed.size {
-    if any c in recipe.gap_before(start + i).chars { c is '.' | '!' | '?' | '…' } {
-      typed[i].follows_stop
-    }
-  }
-}
-
-// A passage within one paragraph is a sure match, however many of its marks are left out, so long
-// as any sentence's end in it was typed too.
-pub proof fn marks_may_be_left_out(typed: [Term], recipe: Recipe, start: Int) {
-  require 0 <= start <= recipe.size() - typed.size
-  require every i in 1..typed.size { may_cross(typed[i], recipe, start + i) }
-  require every i, mine in typed {
-    written_at(recipe, start + i).bare == mine.syllable.bare
-      and mine.syllable.marks.all(mark => written_at(recipe, start + i).marks.has(mark))
-  }
-
-  claim passage_fit(typed, recipe, start) is some(:same | :fuller)
-}
-
-// Nor is a passage lost because its writer left marks out, whichever they were, even if others
-// were left out of the phrase's other syllables. A letter that's typed with two competing marks,
-// which Vietnamese never has, is left out: to find just one would match it to the other.
-pub proof fn marks_may_be_unwritten(typed: [Term], recipe: Recipe, start: Int) {
-  require 0 <= start <= recipe.size() - typed.size
-  require every i in 1..typed.size { may_cross(typed[i], recipe, start + i) }
-  require every mine in typed { not marks.has_competing_marks(mine.syllable) }
-  require every i, mine in typed {
-    written_at(recipe, start + i).bare == mine.syllable.bare
-      and (written_at(recipe, start + i).marks.all(mark => mine.syllable.marks.has(mark))
-        or mine.syllable.marks.all(mark => written_at(recipe, start + i).marks.has(mark)))
-  }
-
-  claim passage_fit(typed, recipe, start) is not none
-}
-
-// Nothing is missed when `Phrase.in_book` gives up.
-pub proof fn no_passage_lacks_a_form(typed: Typed, recipe: Recipe, start: Int) {
-  require recipe.book.is_indexed(), passage_fit(typed, recipe, start) is not none
-
-  claim if Phrase.in_book(typed, recipe.book) returns phrase { phrase is not none }
 }

@@ -15,3 +15,10 @@ proof fn fitting_passage_has_forms(phrase: Phrase, recipe: Recipe, start: Int) {
     written_at(recipe, start + i).bare == phrase.typed[i].syllable.bare
   }
 }
+
+// Nothing is missed when `Phrase.in_book` gives up.
+pub proof fn no_passage_lacks_a_form(typed: Typed, recipe: Recipe, start: Int) {
+  require recipe.book.is_indexed(), passage_fit(typed, recipe, start) is not none
+
+  claim if Phrase.in_book(typed, recipe.book) returns phrase { phrase is not none }
+}
