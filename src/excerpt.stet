@@ -2,7 +2,7 @@
 import printf
 import unicode
 import ./book { Recipe }
-import ./phrase { Match }
+import ./matcher { Match }
 
 // How many syllables are shown on each side. A message may be one very long line.
 const context = 8

@@ -1,7 +1,7 @@
 // The rule for which passages a phrase finds, and of which sort. It compares each typed syllable
 // with the text that the recipe shows in that place, and knows nothing of forms or codes.
 //
-// None of this runs. The search is proved to follow it, so keep the two from sharing code.
+// None of this runs. matcher.stet is proved to follow it, so keep the two from sharing code.
 part proofs/passage_rule
 
 import ./book { Recipe }

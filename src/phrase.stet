@@ -1,11 +1,5 @@
-// Finds a typed phrase in one recipe. The bare forms are looked for in the compressed bytes, and
-// the accents are only unpacked for a recipe that has them.
-part proofs/phrase
-
-import ./book { Book, Form, Recipe, Streams }
-import ./dense
-import ./marks { Fit, Syllable }
-import ./passage_rule { breaks_before, may_cross, passage_fit, written_at }
+// Reads a typed phrase into its syllables, and notes where it has a sentence's end.
+import ./marks { Syllable }
 import ./syllables
 
 pub table BadPhrase | message: Str {
@@ -44,7 +38,7 @@ fn refuse_marks(gap: Str) {
 // since messages often have "ngon^^" or "ngon~".
 fn is_loose_accent(c: Char) -> Bool { c is '´' | '`' | 'ˆ' | '˜' | '˘' }
 
-fn ends_sentence(gap: Str) -> Bool {
+pub fn ends_sentence(gap: Str) -> Bool {
   claim result == has_stop(gap)
 
   gap.chars.any(c => c is '.' | '!' | '?' | '…')
@@ -52,202 +46,4 @@ fn ends_sentence(gap: Str) -> Bool {
 
 pub spec fn has_stop(gap: Str) -> Bool {
   gap.chars.has('.') or gap.chars.has('!') or gap.chars.has('?') or gap.chars.has('…')
-}
-
-// A phrase in the terms of one book.
-pub type Phrase {
-  pub readonly typed: read Typed,
-  pub readonly book: read Book,
-  pattern: List<u8>,        // its bare forms, as a recipe's stream would have them
-  fits: List<List<Fit?>>,   // for each syllable, how it fits each spelling of its form
-  line_breaks: List<Size>,  // how many each of the book's gaps has
-  stops: List<Bool>,        // whether each of those gaps ends a sentence
-}
-  claim dense.is_whole(@pattern)
-  claim dense.numbers_in(@pattern).size == @typed.size and @fits.size == @typed.size
-  claim every i, number in dense.numbers_in(@pattern) {
-    number < @book.forms.size and is_table_for(@fits[i], @typed[i].syllable, @book.forms[number])
-  }
-  claim @line_breaks.size == @book.gaps.size
-  claim every i, gap in @book.gaps { @line_breaks[i] == gap.count("\n") }
-  claim @stops.size == @book.gaps.size
-  claim every i, gap in @book.gaps { @stops[i] == has_stop(gap) }
-
-spec fn is_table_for(fits: [Fit?], typed: Syllable, form: Form) -> Bool {
-  form.bare == typed.bare
-    and fits.size == form.spellings.size
-    and every rank, spelling in form.spellings {
-      fits[rank] == marks.fit(typed, marks.parts_of(spelling))
-    }
-}
-
-// Returns none if the book doesn't have one of the bare forms.
-pub fn Phrase.in_book(typed: Typed, book: Book) -> Phrase? {
-  claim if result is some(phrase) { phrase.typed == typed and identical(phrase.book, book) }
-  claim (result is none) == any term in typed {
-    every form in book.forms { form.bare != term.syllable.bare }
-  }
-
-  var pattern = List<u8>(), fits = List<List<Fit?>>()
-  for done, term in typed {
-    invariant dense.is_whole(pattern)
-      and dense.numbers_in(pattern).size == done
-      and fits.size == done
-
-    syllable = term.syllable
-    number = try book.forms.find_where(form => form.bare == syllable.bare)
-    dense.put(edit pattern, u32(number))
-    fits.push(book.forms[number].spellings.map(written => marks.fit(syllable, marks.read(written))))
-  }
-
-  line_breaks: List<Size> = book.gaps.map(gap => gap.count("\n"))
-  Phrase {
-    typed,
-    book,
-    pattern,
-    fits,
-    line_breaks,
-    stops: book.gaps.map(gap => ends_sentence(gap)),
-  }
-}
-
-// The syllables `start..end` of a recipe, which begin on `line`, counting from 1.
-pub data Match { start: Size, end: Size, line: Int, fit: Fit }
-
-pub data Found { recipe: Recipe, matches: List<Match> }
-
-// Returns none, without unpacking the recipe, if it doesn't have the phrase's bare forms.
-pub fn Phrase.search(self, streams: Streams) -> Found? {
-  claim if succeeds and result is some(found) {
-    @book.unpack(streams) returns recipe and identical(found.recipe, recipe)
-  }
-
-  // Each match is a passage that fits, and is given once, in order, with its fit and its line.
-  claim if succeeds and result is some(found) {
-    every each in found.matches { is_right(each, @typed, found.recipe) }
-      and every j in 0..found.matches.size {
-        every i in 0..j { found.matches[i].start < found.matches[j].start }
-      }
-  }
-
-  // No passage that fits is missed.
-  claim if @book.is_indexed() and @book.unpack(streams) returns recipe {
-    succeeds and every start in 0..recipe.size() {
-      if passage_fit(@typed, recipe, start) is not none {
-        result is some(found) and found.matches.any(each => each.start == start)
-      }
-    }
-  }
-
-  proof if @book.unpack(streams) returns recipe {
-    prove every start in 0..recipe.size() {
-      if @book.is_indexed() and passage_fit(@typed, recipe, start) is not none {
-        dense.occurs_at(dense.numbers_in(streams.bare), dense.numbers_in(@pattern), start)
-      }
-    } by {
-      fitting_passage_has_forms(self, recipe, start)
-    }
-  }
-
-  starts = dense.find_all(streams.bare, @pattern)
-  if starts.is_empty() { return none }
-
-  recipe = @book.unpack(streams)
-  var matches = List<Match>(), line = 1, gaps_counted = 0
-  for done, start in starts {
-    invariant every later in done..starts.size { gaps_counted <= starts[later] }
-    invariant 0 <= gaps_counted <= recipe.size() and line == 1 + breaks_in(recipe, gaps_counted)
-    invariant every each in matches { is_right(each, @typed, recipe) and each.start < gaps_counted }
-
-    invariant every earlier in starts[..done] {
-      if passage_fit(@typed, recipe, earlier) is not none {
-        matches.any(each => each.start == earlier)
-      }
-    }
-
-    fit = @fit_at(recipe, start) else continue
-    for i, gap in recipe.gaps[gaps_counted..start + 1] {
-      invariant line == 1 + breaks_in(recipe, gaps_counted + i)
-
-      line += @line_breaks[gap]
-    }
-
-    gaps_counted = start + 1
-    matches.push(Match { start, end: start + @fits.size, line, fit })
-  }
-
-  Found { recipe, matches }
-}
-
-fn Phrase.fit_at(self, recipe: Recipe, start: Size) -> Fit? {
-  proved require identical(recipe.book, @book)
-  proved require dense.occurs_at(
-    recipe.forms.map(form => Int(form)),
-    dense.numbers_in(@pattern),
-    start,
-  )
-  claim result == passage_fit(@typed, recipe, start)
-
-  prove every i in 0..@typed.size {
-    @fits[i][recipe.spellings[start + i]]
-      == marks.fit(@typed[i].syllable, written_at(recipe, start + i))
-  }
-
-  var adds_marks = false, keeps_marks = false, lacks_marks = false
-  for i, fits in @fits {
-    invariant every j in 0..i {
-      marks.fit(@typed[j].syllable, written_at(recipe, start + j)) is not none
-    }
-
-    // Nothing has cut the phrase off so far, as `passage_fit` asks.
-    invariant every j in 1..i { may_cross(@typed[j], recipe, start + j) }
-    invariant adds_marks == any j in 0..i {
-      marks.fit(@typed[j].syllable, written_at(recipe, start + j)) == :fuller
-    }
-
-    invariant lacks_marks == any j in 0..i {
-      marks.fit(@typed[j].syllable, written_at(recipe, start + j)) is some(:half_marked | :unmarked)
-    }
-
-    invariant (adds_marks or keeps_marks)
-      == any j in 0..i { not written_at(recipe, start + j).marks.is_empty() }
-
-    // A phrase may wrap onto the next line, but not run on into the next paragraph. It only runs on
-    // into the next sentence if it was typed that way.
-    if i > 0 {
-      gap = recipe.gaps[start + i]
-      if @line_breaks[gap] > 1 or (@stops[gap] and not @typed[i].follows_stop) { return none }
-    }
-
-    match try fits[recipe.spellings[start + i]] {
-      :same => if not @typed[i].syllable.marks.is_empty() { keeps_marks = true }
-      :fuller => adds_marks = true
-      :half_marked => {
-        keeps_marks = true
-        lacks_marks = true
-      }
-      :unmarked => lacks_marks = true
-    }
-  }
-
-  if not lacks_marks {
-    return if adds_marks { :fuller } else { :same }
-  }
-
-  if adds_marks or keeps_marks { :half_marked } else { :unmarked }
-}
-
-// The line feeds in the first so many gaps.
-spec fn breaks_in(recipe: Recipe, gaps: Int) -> Int {
-  if gaps <= 0 {
-    0
-  } else {
-    breaks_in(recipe, gaps - 1) + breaks_before(recipe, gaps - 1)
-  }
-}
-
-spec fn is_right(found: Match, typed: [Term], recipe: Recipe) -> Bool {
-  found.end == found.start + typed.size
-    and passage_fit(typed, recipe, found.start) == found.fit
-    and found.line == 1 + breaks_in(recipe, found.start + 1)
 }

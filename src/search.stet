@@ -2,7 +2,8 @@
 import parallel
 import ./book { Book, Recipe }
 import ./excerpt
-import ./phrase { Match, Phrase, Typed }
+import ./matcher { Match, Matcher }
+import ./phrase { Typed }
 import ./sightings { Place }
 import ./suggestions { Suggestions }
 
@@ -24,7 +25,7 @@ pub data Findings {
 
 // Goes through the recipes in order of name, and shows at most `limit` passages of each sort.
 pub fn find(book: Book, typed: Typed, limit: Size) -> Findings {
-  prepared = Phrase.in_book(typed, book) else return Findings {}
+  prepared = Matcher.of(typed, book) else return Findings {}
   names = book.recipes.keys().sorted()
   parallel.fold(
     names.size,

@@ -3,7 +3,7 @@
 import unicode
 import ./book { Recipe }
 import ./excerpt
-import ./phrase { Match }
+import ./matcher { Match }
 import ./sightings { Place, Sightings, SpellingCount }
 import ./syllables
 
