@@ -8,24 +8,32 @@ import ./marks { Fit, Syllable }
 import ./passage_rule { breaks_before, may_cross, passage_fit, written_at }
 import ./phrase { Term, Typed, ends_sentence, has_stop }
 
+// What one of the book's gaps does to a search.
+data GapEffect { line_breaks: Size, is_stop: Bool }
+
+// A phrase may wrap onto the next line, but not run on into the next paragraph. It only runs on
+// into the next sentence if it was typed that way.
+fn GapEffect.cuts_off(self, next: Term) -> Bool {
+  @line_breaks > 1 or (@is_stop and not next.follows_stop)
+}
+
 // A phrase in the terms of one book.
 pub type Matcher {
   pub readonly typed: read Typed,
   pub readonly book: read Book,
-  pattern: List<u8>,        // its bare forms, as a recipe's stream would have them
-  fits: List<List<Fit?>>,   // for each syllable, how it fits each spelling of its form
-  line_breaks: List<Size>,  // how many each of the book's gaps has
-  stops: List<Bool>,        // whether each of those gaps ends a sentence
+  pattern: List<u8>,       // its bare forms, as a recipe's stream would have them
+  fits: List<List<Fit?>>,  // for each syllable, how it fits each spelling of its form
+  gaps: List<GapEffect>,   // in the order of the book's
 }
   claim dense.is_whole(@pattern)
   claim dense.numbers_in(@pattern).size == @typed.size and @fits.size == @typed.size
   claim every i, number in dense.numbers_in(@pattern) {
     number < @book.forms.size and is_table_for(@fits[i], @typed[i].syllable, @book.forms[number])
   }
-  claim @line_breaks.size == @book.gaps.size
-  claim every i, gap in @book.gaps { @line_breaks[i] == gap.count("\n") }
-  claim @stops.size == @book.gaps.size
-  claim every i, gap in @book.gaps { @stops[i] == has_stop(gap) }
+  claim @gaps.size == @book.gaps.size
+  claim every i, gap in @book.gaps {
+    @gaps[i].line_breaks == gap.count("\n") and @gaps[i].is_stop == has_stop(gap)
+  }
 
 spec fn is_table_for(fits: [Fit?], typed: Syllable, form: Form) -> Bool {
   form.bare == typed.bare
@@ -54,15 +62,9 @@ pub fn Matcher.of(typed: Typed, book: Book) -> Matcher? {
     fits.push(book.forms[number].spellings.map(written => marks.fit(syllable, marks.read(written))))
   }
 
-  line_breaks: List<Size> = book.gaps.map(gap => gap.count("\n"))
-  Matcher {
-    typed,
-    book,
-    pattern,
-    fits,
-    line_breaks,
-    stops: book.gaps.map(gap => ends_sentence(gap)),
-  }
+  gaps =
+    book.gaps.map(gap => GapEffect { line_breaks: gap.count("\n"), is_stop: ends_sentence(gap) })
+  Matcher { typed, book, pattern, fits, gaps }
 }
 
 // The syllables `start..end` of a recipe, which begin on `line`, counting from 1.
@@ -123,7 +125,7 @@ pub fn Matcher.search(self, streams: Streams) -> Found? {
     for i, gap in recipe.gaps[gaps_counted..start + 1] {
       invariant line == 1 + breaks_in(recipe, gaps_counted + i)
 
-      line += @line_breaks[gap]
+      line += @gaps[gap].line_breaks
     }
 
     gaps_counted = start + 1
@@ -166,12 +168,7 @@ fn Matcher.fit_at(self, recipe: Recipe, start: Size) -> Fit? {
     invariant (adds_marks or keeps_marks)
       == any j in 0..i { not written_at(recipe, start + j).marks.is_empty() }
 
-    // A phrase may wrap onto the next line, but not run on into the next paragraph. It only runs on
-    // into the next sentence if it was typed that way.
-    if i > 0 {
-      gap = recipe.gaps[start + i]
-      if @line_breaks[gap] > 1 or (@stops[gap] and not @typed[i].follows_stop) { return none }
-    }
+    if i > 0 and @gaps[recipe.gaps[start + i]].cuts_off(@typed[i]) { return none }
 
     match try fits[recipe.spellings[start + i]] {
       :same => if not @typed[i].syllable.marks.is_empty() { keeps_marks = true }
