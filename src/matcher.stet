@@ -135,6 +135,8 @@ pub fn Matcher.search(self, streams: Streams) -> Found? {
   Found { recipe, matches }
 }
 
+// The passage at `start` has the phrase's bare forms. Returns none if its marks rule it out, or a
+// gap cuts it off.
 fn Matcher.fit_at(self, recipe: Recipe, start: Size) -> Fit? {
   proved require identical(recipe.book, @book)
   proved require dense.occurs_at(
@@ -145,47 +147,50 @@ fn Matcher.fit_at(self, recipe: Recipe, start: Size) -> Fit? {
   claim result == passage_fit(@typed, recipe, start)
 
   prove every i in 0..@typed.size {
-    @fits[i][recipe.spellings[start + i]]
-      == marks.fit(@typed[i].syllable, written_at(recipe, start + i))
+    @fits[i][recipe.spellings[start + i]] == syllable_fit(@typed, recipe, start, i)
   }
 
-  var adds_marks = false, keeps_marks = false, lacks_marks = false
+  // This is none until a syllable has a mark, either typed or written.
+  var so_far: Fit? = none
   for i, fits in @fits {
-    invariant every j in 0..i {
-      marks.fit(@typed[j].syllable, written_at(recipe, start + j)) is not none
-    }
-
-    // Nothing has cut the phrase off so far, as `passage_fit` asks.
+    invariant every j in 0..i { syllable_fit(@typed, recipe, start, j) is not none }
     invariant every j in 1..i { may_cross(@typed[j], recipe, start + j) }
-    invariant adds_marks == any j in 0..i {
-      marks.fit(@typed[j].syllable, written_at(recipe, start + j)) == :fuller
-    }
 
-    invariant lacks_marks == any j in 0..i {
-      marks.fit(@typed[j].syllable, written_at(recipe, start + j)) is some(:half_marked | :unmarked)
-    }
-
-    invariant (adds_marks or keeps_marks)
+    // What `so_far` says of the syllables up to here: whether one has a written mark, whether one
+    // lacks a typed mark, and if none does, whether one adds a mark.
+    invariant (so_far is some(:same | :fuller | :half_marked))
       == any j in 0..i { not written_at(recipe, start + j).marks.is_empty() }
+    invariant (so_far is some(:half_marked | :unmarked)) == any j in 0..i {
+      syllable_fit(@typed, recipe, start, j) is some(:half_marked | :unmarked)
+    }
+
+    invariant if so_far is not some(:half_marked | :unmarked) {
+      (so_far == :fuller) == any j in 0..i { syllable_fit(@typed, recipe, start, j) == :fuller }
+    }
 
     if i > 0 and @gaps[recipe.gaps[start + i]].cuts_off(@typed[i]) { return none }
+    fit = try fits[recipe.spellings[start + i]]
 
-    match try fits[recipe.spellings[start + i]] {
-      :same => if not @typed[i].syllable.marks.is_empty() { keeps_marks = true }
-      :fuller => adds_marks = true
-      :half_marked => {
-        keeps_marks = true
-        lacks_marks = true
-      }
-      :unmarked => lacks_marks = true
-    }
+    // A syllable with no marks, typed or written, could be in a passage of any sort.
+    if fit is :same and @typed[i].syllable.marks.is_empty() { continue }
+    so_far = if so_far is some(before) { together(before, fit) } else { fit }
   }
 
-  if not lacks_marks {
-    return if adds_marks { :fuller } else { :same }
-  }
+  so_far else :same
+}
 
-  if adds_marks or keeps_marks { :half_marked } else { :unmarked }
+// The fit of two parts of a passage, each of which has a mark that's typed or written.
+table together(first: Fit, second: Fit) -> Fit {
+  :same            | :same            => :same
+  :same or :fuller | :same or :fuller => :fuller
+  :unmarked        | :unmarked        => :unmarked
+  _                | _                => :half_marked
+}
+
+spec fn syllable_fit(typed: [Term], recipe: Recipe, start: Int, i: Int) -> Fit? {
+  require 0 <= i < typed.size and 0 <= start + i < recipe.size()
+
+  marks.fit(typed[i].syllable, written_at(recipe, start + i))
 }
 
 // The line feeds in the first so many gaps.
