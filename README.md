@@ -117,8 +117,8 @@ Drafts have these:
 
 ## What's proved and what's only tested
 **These are proved,** for runs that finish, so a panic or running out of memory isn't ruled out:
-- A mark that you type is never matched to a different mark. Leaving marks out never loses a sure passage, and `hoà` and `hòa` find each other.
-- Searching a recipe gives every passage that fits the phrase, and no other. Each comes once, in order, with the right sort and line, and none runs past a sentence's end that you didn't type. Only a sure passage that adds a mark is counted for a suggestion.
+- A mark that you type is never matched to a different mark. A syllable is a sure match if you type only marks that it has, or none, and `hoà` and `hòa` find each other.
+- Searching a stored recipe gives every passage that fits the phrase, and no other. Each comes once, in order, with the right sort and line, and none runs past a sentence's end that you didn't type. Only a sure passage that adds a mark is counted for a suggestion.
 - The book that `add` or `remove` saves has that change, and every other recipe as it was. A different text is only written over on request, and words are never replaced by a text that has none. A file whose checksum is wrong is never written over.
 - Splitting a text into syllables loses nothing, and nor does either of the codes that store them. `show --line` cuts a text at the start of the right line.
 - A draft is the recipe byte for byte, but for the syllables that it respells. The leading spelling wins just if it has four fifths of the votes. Drafting writes to no file.
@@ -129,7 +129,7 @@ Drafts have these:
 - A syllable that a draft respells has to come out with the winner's letters and marks. Given that, it's proved to keep its own marks and gain one.
 
 **The rest is only tested,** including some jobs that the proofs rely on:
-- The tests cover telling letters, marks, tones and punctuation apart, reading your phrase, files and options, the rules for names, and printing the answers.
+- The tests cover telling letters, marks, tones and punctuation apart, reading your phrase, files and options, storing each recipe as the right syllables, the rules for names, and printing the answers.
 - Gathering the passages of all the recipes, counting the suggestions, and finding and counting a draft's votes are compared with plain models, on up to 2,000 recipes. The tests also open the places that `find` prints, and see that a draft keeps capitals and invisible characters.
 - Other tests show that any text can be added and read back, that older books still open, and that a damaged book or a full disk is reported. They also show that a crash, a power cut or a second run leaves the book whole.
 
